@@ -1,0 +1,25 @@
+// These tests run the real main on a simulated machine.
+import server/scenarios { CommandResult, run_command }
+
+fn with_tool(scene: fn()) { scenarios.run(main, autostart: false, scene) }
+
+test "a row goes out as a call and comes home as an answer" with scenarios {
+  with_tool(() => {
+    expect run_command("13 4 - 6.") == CommandResult {
+      stdout: """
+        row     1   3   4   -   6   .
+        call    D4  F#4 A4  -   D5  .
+        answer  C#5 A4  E4  -   C#4 .
+
+        """,
+    }
+  })
+}
+
+test "a bad row is refused" with scenarios {
+  with_tool(() => {
+    refusal = run_command("139")
+    expect refusal.exit_code == 2
+    expect refusal.stderr.contains("a row has only the pipes 1 to 8")
+  })
+}

@@ -1,0 +1,11 @@
+#!/bin/sh
+# Tests the output and exit codes of the built program, $PROGRAM. It runs in an empty folder.
+set -eu
+
+"$PROGRAM" 1346 --scale ember > story
+grep -q 'call    E4  G4  B4  E5' story
+
+code=0
+"$PROGRAM" 9 2> complaint || code=$?
+test "$code" = 2
+grep -q 'pipes 1 to 8' complaint
