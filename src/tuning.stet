@@ -6,6 +6,8 @@ pub type Way = outward | inward
 // A row can name pipes 1 to 8. Pipe 0 sounds the root of each breath's chord, for the bass.
 pub type Pipe = Int where 0 <= it <= 8
 
+pub const root_pipe: Pipe = 0
+
 // A note, in semitones above the scale's home note.
 pub type Degree = Int where -12 <= it <= 24
 
@@ -37,3 +39,39 @@ pub fn Scale.note_name(self, pipe: Pipe, way: Way) -> Text {
 
 expect Scale.barley.note_name(3, :outward) == "F#4"
 expect Scale.barley.note_name(8, :inward) == "A3"
+
+// Just intonation, so that a chord with enough air doesn't beat at all.
+const pure_ratios: [(Int, Int); 12] = [
+  (1, 1),
+  (16, 15),
+  (9, 8),
+  (6, 5),
+  (5, 4),
+  (4, 3),
+  (45, 32),
+  (3, 2),
+  (8, 5),
+  (5, 3),
+  (9, 5),
+  (15, 8),
+]
+
+fn pure_interval(semitones: Int) -> F64 {
+  (above, below) = pure_ratios[semitones.floor_mod(12)]
+  (F64(above) / F64(below)).ldexp(semitones.floor_div(12))
+}
+
+// Each breath's notes are tuned from that breath's own root, so both chords are pure.
+pub fn Scale.hertz(self, pipe: Pipe, way: Way) -> F64 {
+  home_hertz = 440.0 * (F64(@home - 69) / 12.0).exp2()
+  root = @degree(root_pipe, way)
+  home_hertz * pure_interval(root) * pure_interval(@degree(pipe, way) - root)
+}
+
+test "every pipe is within a quarter of a semitone of the note that it's named for" {
+  scale = each(Scale.all)
+  pipe = each(0..9)
+  way = each(Way.all)
+  midi = 69.0 + 12.0 * (scale.hertz(pipe, way) / 440.0).log2()
+  expect midi.is_near(F64(scale.home + scale.degree(pipe, way)), 0.25)
+}
