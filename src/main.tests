@@ -1,5 +1,5 @@
 // These tests run the real main on a simulated machine.
-import server/scenarios { CommandResult, run_command }
+import server/scenarios { CommandResult, read_file_bytes, run_command }
 
 fn with_tool(scene: fn()) { scenarios.run(main, autostart: false, scene) }
 
@@ -13,6 +13,8 @@ test "a row goes out as a call and comes home as an answer" with scenarios {
 
         """,
     }
+
+    expect read_file_bytes("dance.wav") is some(file) and file.starts_with("RIFF")
   })
 }
 
@@ -21,5 +23,14 @@ test "a bad row is refused" with scenarios {
     refusal = run_command("139")
     expect refusal.exit_code == 2
     expect refusal.stderr.contains("a row has only the pipes 1 to 8")
+    expect read_file_bytes("dance.wav") is none
+  })
+}
+
+test "a file that can't be saved is reported" with scenarios {
+  with_tool(() => {
+    failure = run_command("1 -o nowhere/dance.wav")
+    expect failure.exit_code == 1 and failure.stdout == ""
+    expect failure.stderr.contains("no such file or folder")
   })
 }

@@ -5,6 +5,11 @@ set -eu
 "$PROGRAM" 1346 --scale ember > story
 grep -q 'call    E4  G4  B4  E5' story
 
+# The same row makes the same sound, and the story stays out of it.
+"$PROGRAM" 1346 --scale ember -o - > printed.wav 2> told
+cmp dance.wav printed.wav
+cmp story told
+
 code=0
 "$PROGRAM" 9 2> complaint || code=$?
 test "$code" = 2
