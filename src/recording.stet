@@ -1,5 +1,5 @@
 // Blows each breath through its reeds, and mixes them.
-import ./reed { Reed, Voice, frames_per_ms }
+import ./reed { Reed, frames_per_ms }
 import ./score { Breath, Dance, Note }
 import ./tuning { Scale }
 
@@ -17,9 +17,15 @@ fn wind(breath: Breath, ms: Int) -> F64 { F64(min(min(ms, breath.blow_ms - 1 - m
 
 fn play(edit mix: [F64], note: Note, breath: Breath, scale: Scale, seed: Int) {
   // A breath in is duller than a breath out, so the call is the brighter of the two.
-  buzz_hertz = if breath.way is :outward { 3400.0 } else { 1900.0 }
-  var tongue = Reed(Voice { buzz_hertz, throat_hertz: 1300.0 }, seed), swing = 0.0
-  hertz = scale.hertz(note.pipe, breath.way)
+  player = note.player
+  var voice = player.voice()
+  if breath.way is :inward { voice.buzz_hertz *= 0.55 }
+
+  var tongue = Reed(voice, seed), swing = 0.0
+  octaves = F64(player.octave) + F64(player.detune) / 1200.0
+  hertz = scale.hertz(note.pipe, breath.way) * octaves.exp2()
+  left = player.level * (1.0 - player.side).sqrt()
+  right = player.level * (1.0 + player.side).sqrt()
 
   for ms in note.from..min(note.until + ring_ms, breath.blow_ms) {
     // A low reed is heavy, and slow to speak.
@@ -27,8 +33,8 @@ fn play(edit mix: [F64], note: Note, breath: Breath, scale: Scale, seed: Int) {
 
     for frame, sample in tongue.blow(hertz, swing * wind(breath, ms)) {
       at = ms * samples_per_ms + 2 * frame
-      mix[at] += sample
-      mix[at + 1] += sample
+      mix[at] += left * sample
+      mix[at + 1] += right * sample
     }
   }
 }

@@ -1,4 +1,5 @@
 import ./listening { cents_off, strength }
+import ./village
 
 // The left channel, between two times.
 fn heard(sound: [i16], from_ms: Int, until_ms: Int) -> List<F64> {
@@ -12,7 +13,7 @@ fn breath_of(way: tuning.Way, notes: List<Note>) -> Breath {
 
 test "one pipe sounds two notes, with silence where the breath turns" {
   // The pipe is never covered, so only the wind can stop it.
-  notes: List<Note> = [Note { pipe: 4, from: 0, until: 600 }]
+  notes: List<Note> = [Note { player: :piper, pipe: 4, from: 0, until: 600 }]
   breaths: List<Breath> = [breath_of(:outward, notes), breath_of(:inward, notes)]
   sound = record(Dance { scale: :barley, breaths })
 
@@ -25,3 +26,11 @@ test "one pipe sounds two notes, with silence where the breath turns" {
 
 expect leveled([0, 5, -10]) == [0, 14_600, -29_200]
 expect leveled([0, 0]) == [0, 0]
+
+test "the piper and the twin beat" {
+  players: List<village.Player> = [:piper, :twin]
+  notes = players.map(player => Note { player, pipe: 4, from: 0, until: 500 })
+  sound = record(Dance { scale: :barley, breaths: [breath_of(:outward, notes)] })
+  swells = List.filled_by(15, at => strength(heard(sound, 100 + 20 * at, 140 + 20 * at), 442.0))
+  expect swells.any(loud => swells.any(soft => loud > 2.5 * soft))
+}

@@ -1,9 +1,10 @@
 // A dance as it's written down: which pipes are open, in which breath. Times are in milliseconds.
 import ./tuning { Pipe, Scale, Way }
+import ./village { Player }
 
 // A note has no pitch, since the breath that it's in decides that. Its times count from the start
 // of that breath.
-pub data Note { pipe: Pipe, from: Int, until: Int }
+pub data Note { player: Player, pipe: Pipe, from: Int, until: Int }
 
 // One breath out or in: the wind blows for `blow_ms`, and is then still for `still_ms`.
 pub data Breath { way: Way, blow_ms: Size, still_ms: Size, notes: List<Note> }

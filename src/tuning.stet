@@ -7,6 +7,10 @@ pub type Way = outward | inward
 pub type Pipe = Int where 0 <= it <= 8
 
 pub const root_pipe: Pipe = 0
+pub const fifth_pipe: Pipe = 4
+
+// In every scale, these make one chord as he breathes out and another as he breathes in.
+pub const chord_pipes: [Pipe; 5] = [1, 3, 4, 6, 8]
 
 // A note, in semitones above the scale's home note.
 pub type Degree = Int where -12 <= it <= 24
@@ -74,4 +78,13 @@ test "every pipe is within a quarter of a semitone of the note that it's named f
   way = each(Way.all)
   midi = 69.0 + 12.0 * (scale.hertz(pipe, way) / 440.0).log2()
   expect midi.is_near(F64(scale.home + scale.degree(pipe, way)), 0.25)
+}
+
+test "the chord pipes make a major or a minor chord on both breaths" {
+  scale = each(Scale.all)
+  way = each(Way.all)
+  root = scale.degree(root_pipe, way)
+  chord = Set.of(chord_pipes.map(pipe => (scale.degree(pipe, way) - root).floor_mod(12)))
+  expect chord == Set.of([0, 4, 7]) or chord == Set.of([0, 3, 7])
+  expect (scale.degree(fifth_pipe, way) - root).floor_mod(12) == 7
 }
