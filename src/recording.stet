@@ -1,4 +1,5 @@
 // Blows each breath through its reeds, and mixes them.
+import ./air { Air }
 import ./reed { Reed, frames_per_ms }
 import ./score { Breath, Dance, Note }
 import ./tuning { Scale }
@@ -12,26 +13,23 @@ pub const ceiling = 29_200
 // How long a reed takes to die away once its pipe is covered.
 const ring_ms = 60
 
-// How hard he's blowing, from 0 to 1. It rises from nothing and falls back to nothing.
-fn wind(breath: Breath, ms: Int) -> F64 { F64(min(min(ms, breath.blow_ms - 1 - ms), 25)) / 25.0 }
+// A reed begins a little flat, until it's in full swing.
+const scoop_cents = 25.0
 
-fn play(edit mix: [F64], note: Note, breath: Breath, scale: Scale, seed: Int) {
-  // A breath in is duller than a breath out, so the call is the brighter of the two.
-  player = note.player
-  var voice = player.voice()
-  if breath.way is :inward { voice.buzz_hertz *= 0.55 }
+fn play(edit mix: [F64], note: Note, hertz: F64, edit tongue: Reed, airs: [Air]) {
+  left = note.player.level * (1.0 - note.player.side).sqrt()
+  right = note.player.level * (1.0 + note.player.side).sqrt()
 
-  var tongue = Reed(voice, seed), swing = 0.0
-  octaves = F64(player.octave) + F64(player.detune) / 1200.0
-  hertz = scale.hertz(note.pipe, breath.way) * octaves.exp2()
-  left = player.level * (1.0 - player.side).sqrt()
-  right = player.level * (1.0 + player.side).sqrt()
-
-  for ms in note.from..min(note.until + ring_ms, breath.blow_ms) {
+  var swing = 0.0, scoop = scoop_cents
+  for ms in note.from..min(note.until + ring_ms, airs.size) {
     // A low reed is heavy, and slow to speak.
-    if ms < note.until { swing += (1.0 - swing) / (4.0 + 1500.0 / hertz) } else { swing *= 0.88 }
+    rise = 1.0 / (4.0 + 1500.0 / hertz)
+    if ms < note.until { swing += (1.0 - swing) * rise } else { swing *= 0.88 }
+    scoop -= scoop * rise
 
-    for frame, sample in tongue.blow(hertz, swing * wind(breath, ms)) {
+    bent = hertz * ((F64(airs[ms].bend_cents(note)) - scoop) / 1200.0).exp2()
+    pressure = swing * F64(airs[ms].pressure()) / F64(air.full)
+    for frame, sample in tongue.blow(bent, pressure) {
       at = ms * samples_per_ms + 2 * frame
       mix[at] += left * sample
       mix[at + 1] += right * sample
@@ -41,8 +39,18 @@ fn play(edit mix: [F64], note: Note, breath: Breath, scale: Scale, seed: Int) {
 
 // The sound of the part of a breath in which the wind blows, at no particular level.
 fn blown(breath: Breath, scale: Scale, seed: Int) -> List<i32> {
+  airs = air.of(breath)
   var mix = List.filled(breath.blow_ms * samples_per_ms, 0.0)
-  for number, note in breath.notes { play(edit mix, note, breath, scale, seed + number) }
+  for number, note in breath.notes {
+    // A breath in is duller than a breath out, so the call is the brighter of the two.
+    var voice = note.player.voice()
+    if breath.way is :inward { voice.buzz_hertz *= 0.55 }
+
+    hertz = scale.hertz(note.pipe, breath.way).ldexp(note.player.octave)
+    var tongue = Reed(voice, seed + number)
+    play(edit mix, note, hertz, edit tongue, airs)
+  }
+
   mix.map(sample => i32((sample * 1e6).to_int() else panic("a reed's sound is finite")))
 }
 

@@ -34,3 +34,28 @@ test "the piper and the twin beat" {
   swells = List.filled_by(15, at => strength(heard(sound, 100 + 20 * at, 140 + 20 * at), 442.0))
   expect swells.any(loud => swells.any(soft => loud > 2.5 * soft))
 }
+
+test "a big chord pulls a held note flat and soft" {
+  // The chord is of other pitches than the piper's A.
+  chord = List.filled(7, Note { player: :miller, pipe: 8, from: 400, until: 1000 })
+  notes = chord + [Note { player: :piper, pipe: 4, from: 0, until: 1000 }]
+  breath = Breath { ..breath_of(:outward, notes), blow_ms: 1000 }
+  sound = record(Dance { scale: :barley, breaths: [breath] })
+
+  // The wind is as strong at these two times.
+  alone = heard(sound, 150, 350)
+  crowded = heard(sound, 650, 850)
+  expect cents_off(alone, 440.5) == 0
+  expect cents_off(crowded, 440.5) == -40
+  expect strength(crowded, 430.4) < 0.7 * strength(alone, 440.5)
+}
+
+test "the call is brighter than the answer" {
+  // In the barley scale, both of these are A4.
+  call = breath_of(:outward, [Note { player: :piper, pipe: 4, from: 0, until: 500 }])
+  answer = breath_of(:inward, [Note { player: :piper, pipe: 3, from: 0, until: 500 }])
+  sound = record(Dance { scale: :barley, breaths: [call, answer] })
+  eighth_overtone = 8.0 * 440.5
+  expect strength(heard(sound, 200, 400), eighth_overtone)
+    > 2.0 * strength(heard(sound, 800, 1000), eighth_overtone)
+}

@@ -1,0 +1,21 @@
+fn with_pipes(pipes: Int) -> Air { Air { wind: full, crowd: pipes * full } }
+
+expect with_pipes(1).pressure() == full
+expect with_pipes(13).pressure() == full / 2
+expect with_pipes(3).sag_cents() == 0
+expect with_pipes(8).sag_cents() == 40
+
+test "the air sags under a chord, and recovers after it" {
+  notes = List.filled(8, Note { player: :reapers, pipe: 1, from: 100, until: 400 })
+  airs = of(Breath { way: :outward, blow_ms: 800, still_ms: 0, notes })
+  expect airs[99].sag_cents() == 0
+  expect airs[399].sag_cents() == 40
+  expect airs[500].sag_cents() == 0
+}
+
+test "the wind begins and ends with nothing, so no note clicks" {
+  airs =
+    of(Breath { way: each(:outward, :inward), blow_ms: each(100, 9000), still_ms: 0, notes: [] })
+  expect airs[0].wind == 0 and airs[airs.size - 1].wind == 0
+  expect airs[airs.size / 2].wind > full / 2
+}
