@@ -5,17 +5,20 @@ expect with_pipes(13).pressure() == full / 2
 expect with_pipes(3).sag_cents() == 0
 expect with_pipes(8).sag_cents() == 40
 
+fn breath_of(blow_ms: Size, notes: List<Note>) -> Breath {
+  Breath { scene: :round(:piper), way: :outward, step_ms: 200, blow_ms, still_ms: 0, notes }
+}
+
 test "the air sags under a chord, and recovers after it" {
   notes = List.filled(8, Note { player: :reapers, pipe: 1, from: 100, until: 400 })
-  airs = of(Breath { way: :outward, blow_ms: 800, still_ms: 0, notes })
+  airs = of(breath_of(800, notes))
   expect airs[99].sag_cents() == 0
   expect airs[399].sag_cents() == 40
   expect airs[500].sag_cents() == 0
 }
 
 test "the wind begins and ends with nothing, so no note clicks" {
-  airs =
-    of(Breath { way: each(:outward, :inward), blow_ms: each(100, 9000), still_ms: 0, notes: [] })
+  airs = of(breath_of(each(100, 9000), []))
   expect airs[0].wind == 0 and airs[airs.size - 1].wind == 0
   expect airs[airs.size / 2].wind > full / 2
 }

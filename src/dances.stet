@@ -1,15 +1,17 @@
 // Turns a row into a whole dance.
+import ./giant { Giant, Sleep }
 import ./parts
 import ./phrases { Phrase }
 import ./rows { Row }
-import ./score { Breath, Dance, Note }
+import ./score { Breath, Dance, Note, Scene }
 import ./tuning { Scale, Way }
 import ./village { Player }
 
-const step_ms = 270
+// As he pants, each breath has room for only this many beats of the phrase.
+const pants = [2, 2, 2, 2, 2, 2, 1, 1, 1, 1, 1, 1, 1, 1, 1]
 
 // The breath turns within the last step, so that the dancers keep their beat.
-fn danced(phrase: Phrase, players: [Player], way: Way) -> Breath {
+fn danced(phrase: Phrase, players: [Player], scene: Scene, way: Way, step_ms: Size) -> Breath {
   still_ms = step_ms / 3
   blow_ms = phrase.steps * step_ms - still_ms
   var notes = List<Note>()
@@ -21,16 +23,29 @@ fn danced(phrase: Phrase, players: [Player], way: Way) -> Breath {
     }
   }
 
-  Breath { way, blow_ms, still_ms, notes }
+  Breath { scene, way, step_ms, blow_ms, still_ms, notes }
 }
 
-// A round is one breath out and one breath in.
-pub fn compose(row: Row, scale: Scale) -> Dance {
+// A round is one breath out and one breath in. Rounds go on until he can bear no more, or until
+// the whole village has joined, which nobody could sleep through.
+pub fn compose(row: Row, scale: Scale, sleep: Sleep) -> Dance {
   phrase = phrases.of(row)
-  var breaths = List<Breath>(), players = List<Player>()
+  var sleeper = Giant(sleep), breaths = List<Breath>(), players = List<Player>()
   for newcomer in Player.all {
+    if sleeper.is_waking() { break }
     players.push(newcomer)
-    for way in Way.all { breaths.push(danced(phrase, players, way)) }
+    for way in Way.all {
+      breath = danced(phrase, players, :round(newcomer), way, sleeper.step_ms())
+      sleeper.hear(giant.racket(breath))
+      breaths.push(breath)
+    }
+  }
+
+  for number, beats in pants {
+    way: Way = if number % 2 == 0 { :outward } else { :inward }
+    breath = danced(phrase.opening(beats), players, :panting, way, sleeper.step_ms())
+    sleeper.hear(giant.racket(breath) / 4)  // A pant is over too soon to stir him as much.
+    breaths.push(breath)
   }
 
   Dance { scale, breaths }

@@ -2,9 +2,13 @@ import ./rows { Step }
 
 fn players_in(breath: Breath) -> Set<Player> { Set.of(breath.notes.map(note => note.player)) }
 
-test "the piper plays the row, out and then in, in every round" (row: Row) {
+fn rounds_of(dance: Dance) -> List<Breath> {
+  dance.breaths.filter(breath => breath.scene is :round(_))
+}
+
+test "the piper plays the row, out and then in, in every round" (row: Row, sleep: Sleep) {
   typed = row.filter(step => step is :open(_))
-  for at, breath in compose(row, :barley).breaths {
+  for at, breath in rounds_of(compose(row, :barley, sleep)) {
     expect breath.way == if at % 2 == 0 { Way.outward } else { Way.inward }
     played = breath.notes.filter(note => note.player == :piper)
     expect played.size > 0 and played.size % typed.size == 0
@@ -12,8 +16,9 @@ test "the piper plays the row, out and then in, in every round" (row: Row) {
   }
 }
 
-test "each round keeps its players, and opens more pipes than the last" (row: Row) {
-  breaths = compose(row, :barley).breaths
+test "each round keeps its players, and opens more pipes than the last" (row: Row, sleep: Sleep) {
+  breaths = rounds_of(compose(row, :barley, sleep))
+  expect breaths.size >= 2 * 5
   for at in 2..breaths.size {
     before = players_in(breaths[at - 2])
     now = players_in(breaths[at])
@@ -21,3 +26,21 @@ test "each round keeps its players, and opens more pipes than the last" (row: Ro
     expect breaths[at].notes.size > breaths[at - 2].notes.size
   }
 }
+
+test "his breaths get shorter, until the dance is racing" (row: Row, sleep: Sleep) {
+  breaths = compose(row, :barley, sleep).breaths
+  for at in 1..breaths.size {
+    expect breaths[at].length_ms() <= breaths[at - 1].length_ms()
+  }
+
+  expect 2 * breaths[breaths.size - 1].step_ms <= breaths[0].step_ms
+}
+
+fn round_count(row: Str, sleep: Sleep) -> Int {
+  rounds_of(compose(rows.parse(row), :barley, sleep)).size / 2
+}
+
+expect Sleep.all.map(sleep => round_count("1346-54.", sleep)) == [5, 8, 9]
+
+// It's the racket that wakes him, so he sleeps longer through a quiet row.
+expect round_count("1.......", :light) > round_count("12345678", :light)

@@ -2,6 +2,7 @@
 import cli
 import io
 import ./dances
+import ./giant { Sleep }
 import ./recording
 import ./reed
 import ./rows { Row }
@@ -13,13 +14,16 @@ import ./wav
 data Options {
   row: List<Text>,         // pipes 1 to 8, with - to hold and . to rest, as in 1346-54.
   scale: Scale = :barley,  // how the pipes are tuned
+  sleep: Sleep = :sound,   // how well the giant sleeps
   out: cli.FileOrDash?,    // where the sound goes, or - to print it (dance.wav by default)
 }
 
-Options is cli.Cli { row as "ROW", scale as "--scale", out as "-o --out" }
+Options is cli.Cli {
+  row as "ROW", scale as "--scale", sleep as "--sleep", out as "-o --out"
+}
 
 fn perform(row: Row, options: Options) {
-  dance = dances.compose(row, options.scale)
+  dance = dances.compose(row, options.scale, options.sleep)
   sound = wav.encode(recording.record(dance), reed.frames_per_second)
   sound_path: Path? = if options.out is some(out) { out.path() } else { "dance.wav" }
   io.save_or_print(sound_path, add => add(sound))

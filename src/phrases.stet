@@ -40,3 +40,11 @@ pub fn of(row: Row) -> Phrase {
 pub fn Phrase.onset(self, step: Int) -> Int {
   100 * step + if step % @meter.steps_per_beat == 1 { @meter.lilt } else { 0 }
 }
+
+// The first beats of the phrase, for a breath that's too short for all of it.
+pub fn Phrase.opening(self, beats: Int) -> Phrase {
+  steps = beats * @meter.steps_per_beat
+  begun = @tones.filter(tone => tone.from < steps)
+  tones = begun.map(tone => Tone { ..tone, until: min(tone.until, steps) })
+  Phrase { meter: @meter, steps, tones }
+}

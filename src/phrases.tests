@@ -24,3 +24,8 @@ test "a phrase begins with its row, and is whole beats" (row: Row) {
     if step is :open(_) { expect begun == [step] } else { expect begun.is_empty() }
   }
 }
+
+test "an opening cuts a held pipe short" {
+  tones: List<Tone> = [Tone { pipe: 1, from: 0, until: 1 }, Tone { pipe: 2, from: 1, until: 2 }]
+  expect of(rows.parse("12-3")).opening(1) == Phrase { meter: :reel, steps: 2, tones }
+}

@@ -8,7 +8,7 @@ fn heard(sound: [i16], from_ms: Int, until_ms: Int) -> List<F64> {
 }
 
 fn breath_of(way: tuning.Way, notes: List<Note>) -> Breath {
-  Breath { way, blow_ms: 500, still_ms: 100, notes }
+  Breath { scene: :round(:piper), way, step_ms: 200, blow_ms: 500, still_ms: 100, notes }
 }
 
 test "one pipe sounds two notes, with silence where the breath turns" {

@@ -6,8 +6,17 @@ import ./village { Player }
 // of that breath.
 pub data Note { player: Player, pipe: Pipe, from: Int, until: Int }
 
+pub type Scene = round(newcomer: Player) | panting
+
 // One breath out or in: the wind blows for `blow_ms`, and is then still for `still_ms`.
-pub data Breath { way: Way, blow_ms: Size, still_ms: Size, notes: List<Note> }
+pub data Breath {
+  scene: Scene,
+  way: Way,
+  step_ms: Size,
+  blow_ms: Size,
+  still_ms: Size,
+  notes: List<Note>,
+}
 
 pub data Dance { scale: Scale, breaths: List<Breath> }
 

@@ -1,0 +1,40 @@
+// How the racket stirs him, and how that quickens his breath.
+import ./score { Breath }
+
+// `bears` is how much racket he can sleep through, in all.
+pub table Sleep | bears: Int {
+  light         | 2600
+  sound         | 5200
+  deep          | 7200
+}
+
+// The length of a step of the dance while nothing has stirred him.
+pub const slowest_step_ms = 270
+
+pub type Giant { sleep: Sleep, stir: Size = 0 }
+
+pub fn Giant.new(sleep: Sleep) -> Giant { Giant { sleep } }
+
+// The dancers take their pace from his breath. It has more than doubled when he can bear no more.
+pub fn Giant.step_ms(self) -> Int {
+  4 * slowest_step_ms * @sleep.bears / (4 * @sleep.bears + 5 * @stir)
+}
+
+pub fn Giant.is_waking(self) -> Bool { @stir >= @sleep.bears }
+
+pub fn Giant.hear(edit self, racket: Size) { @stir += racket }
+
+// How many pipes are open in a breath, on average, in hundredths.
+pub fn racket(breath: Breath) -> Size {
+  100 * breath.notes.sum(note => note.until - note.from) / breath.blow_ms
+}
+
+test "racket quickens his breath, and wakes a light sleeper first" {
+  var light = Giant(:light), deep = Giant(:deep)
+  expect light.step_ms() == 270 and deep.step_ms() == 270
+
+  light.hear(2600)
+  deep.hear(2600)
+  expect light.is_waking() and light.step_ms() == 120
+  expect not deep.is_waking() and deep.step_ms() == 186
+}
