@@ -6,8 +6,9 @@ pub const full = 1000
 pub type Fraction = Int where 0 <= it <= full
 
 // The air in one millisecond. `crowd` is how many pipes are drawing on it, in thousandths of a
-// pipe, since his chest takes a moment to feel one open or close.
-pub data Air { wind: Fraction, crowd: Size }
+// pipe, since his chest takes a moment to feel one open or close. `calm` is how far his last
+// sigh has deepened: a wind that deep lifts every reed up to pitch, and pulls them into step.
+pub data Air { wind: Fraction, crowd: Size, calm: Fraction = 0 }
 
 // He can keep this many pipes up to pitch.
 const easy_crowd = 3 * full
@@ -27,14 +28,39 @@ pub fn Air.sag_cents(self) -> Int {
 }
 
 // How far a note is from its true pitch.
-pub fn Air.bend_cents(self, note: Note) -> Int { note.player.detune - @sag_cents() }
+pub fn Air.bend_cents(self, note: Note) -> Int {
+  (note.player.detune - @sag_cents()) * (full - @calm) / full
+}
 
-// How hard he's blowing. It swells in the middle, and begins and ends with nothing.
+// Rises from nothing at `from` to full at `until`.
+fn ramp(now: Int, from: Int, until: Int) -> Fraction {
+  if now <= from { 0 } else if now >= until { full } else { full * (now - from) / (until - from) }
+}
+
+// How hard he's blowing. It always begins and ends with nothing.
 fn wind(breath: Breath, ms: Int) -> Fraction {
-  left_ms = breath.blow_ms - 1 - ms
-  arch = 4 * full * ms * left_ms / (breath.blow_ms * breath.blow_ms)
-  edge = min(min(ms * full / 12, left_ms * full / 25), full)
-  edge * (620 + arch / 4) / full
+  done = ramp(ms, 0, breath.blow_ms)
+  arch = 4 * done * (full - done) / full
+  strength = match breath.scene {
+    :round(_, _) => 620 + arch / 4
+    :panting(_) => 750 + arch / 4
+    :gasp => 550 + 450 * done / full
+    :sigh => {
+      swell = 550 * ramp(done, 0, 30) + 450 * ramp(done, 170, 300)
+      fade = full - ramp(done, 680, full)
+      swell * fade * fade / (full * full * full)
+    }
+  }
+
+  strength * min(ramp(ms, 0, 12), ramp(breath.blow_ms - 1 - ms, 0, 25)) / full
+}
+
+fn calm(breath: Breath, ms: Int) -> Fraction {
+  if breath.scene is :sigh {
+    ramp(ms, breath.blow_ms * 36 / 100, breath.blow_ms * 55 / 100)
+  } else {
+    0
+  }
 }
 
 // The air in each millisecond for which the wind blows.
@@ -47,7 +73,7 @@ pub fn of(breath: Breath) -> List<Air> {
   var airs = List<Air>(), crowd = 0
   for ms, pipes in open {
     crowd += (pipes * full - crowd) / lag_ms
-    airs.push(Air { wind: wind(breath, ms), crowd })
+    airs.push(Air { wind: wind(breath, ms), crowd, calm: calm(breath, ms) })
   }
 
   airs

@@ -1,3 +1,5 @@
+import ./score { Scene }
+
 fn with_pipes(pipes: Int) -> Air { Air { wind: full, crowd: pipes * full } }
 
 expect with_pipes(1).pressure() == full
@@ -6,7 +8,7 @@ expect with_pipes(3).sag_cents() == 0
 expect with_pipes(8).sag_cents() == 40
 
 fn breath_of(blow_ms: Size, notes: List<Note>) -> Breath {
-  Breath { scene: :round(:piper), way: :outward, step_ms: 200, blow_ms, still_ms: 0, notes }
+  Breath { scene: :round(:piper, 200), way: :outward, blow_ms, still_ms: 0, notes }
 }
 
 test "the air sags under a chord, and recovers after it" {
@@ -18,7 +20,8 @@ test "the air sags under a chord, and recovers after it" {
 }
 
 test "the wind begins and ends with nothing, so no note clicks" {
-  airs = of(breath_of(each(100, 9000), []))
+  scene: Scene = each(:panting(100), :gasp, :sigh)
+  airs = of(Breath { ..breath_of(each(100, 9000), []), scene })
   expect airs[0].wind == 0 and airs[airs.size - 1].wind == 0
   expect airs[airs.size / 2].wind > full / 2
 }

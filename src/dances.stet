@@ -1,17 +1,19 @@
 // Turns a row into a whole dance.
+import ./ending
 import ./giant { Giant, Sleep }
 import ./parts
 import ./phrases { Phrase }
 import ./rows { Row }
 import ./score { Breath, Dance, Note, Scene }
 import ./tuning { Scale, Way }
-import ./village { Player }
+import ./village { Player, villagers }
 
 // As he pants, each breath has room for only this many beats of the phrase.
 const pants = [2, 2, 2, 2, 2, 2, 1, 1, 1, 1, 1, 1, 1, 1, 1]
 
 // The breath turns within the last step, so that the dancers keep their beat.
-fn danced(phrase: Phrase, players: [Player], scene: Scene, way: Way, step_ms: Size) -> Breath {
+fn danced(phrase: Phrase, players: [Player], scene: Scene, way: Way) -> Breath {
+  step_ms = scene.step_ms() else panic("only rounds and pants are danced")
   still_ms = step_ms / 3
   blow_ms = phrase.steps * step_ms - still_ms
   var notes = List<Note>()
@@ -23,7 +25,7 @@ fn danced(phrase: Phrase, players: [Player], scene: Scene, way: Way, step_ms: Si
     }
   }
 
-  Breath { scene, way, step_ms, blow_ms, still_ms, notes }
+  Breath { scene, way, blow_ms, still_ms, notes }
 }
 
 // A round is one breath out and one breath in. Rounds go on until he can bear no more, or until
@@ -31,11 +33,11 @@ fn danced(phrase: Phrase, players: [Player], scene: Scene, way: Way, step_ms: Si
 pub fn compose(row: Row, scale: Scale, sleep: Sleep) -> Dance {
   phrase = phrases.of(row)
   var sleeper = Giant(sleep), breaths = List<Breath>(), players = List<Player>()
-  for newcomer in Player.all {
+  for newcomer in villagers {
     if sleeper.is_waking() { break }
     players.push(newcomer)
     for way in Way.all {
-      breath = danced(phrase, players, :round(newcomer), way, sleeper.step_ms())
+      breath = danced(phrase, players, :round(newcomer, sleeper.step_ms()), way)
       sleeper.hear(giant.racket(breath))
       breaths.push(breath)
     }
@@ -43,10 +45,12 @@ pub fn compose(row: Row, scale: Scale, sleep: Sleep) -> Dance {
 
   for number, beats in pants {
     way: Way = if number % 2 == 0 { :outward } else { :inward }
-    breath = danced(phrase.opening(beats), players, :panting, way, sleeper.step_ms())
+    breath = danced(phrase.opening(beats), players, :panting(sleeper.step_ms()), way)
     sleeper.hear(giant.racket(breath) / 4)  // A pant is over too soon to stir him as much.
     breaths.push(breath)
   }
 
+  breaths.push(ending.gasp(players, scale))
+  breaths.push(ending.sigh(scale))
   Dance { scale, breaths }
 }

@@ -3,7 +3,7 @@ import ./rows { Step }
 fn players_in(breath: Breath) -> Set<Player> { Set.of(breath.notes.map(note => note.player)) }
 
 fn rounds_of(dance: Dance) -> List<Breath> {
-  dance.breaths.filter(breath => breath.scene is :round(_))
+  dance.breaths.filter(breath => breath.scene is :round(_, _))
 }
 
 test "the piper plays the row, out and then in, in every round" (row: Row, sleep: Sleep) {
@@ -28,12 +28,14 @@ test "each round keeps its players, and opens more pipes than the last" (row: Ro
 }
 
 test "his breaths get shorter, until the dance is racing" (row: Row, sleep: Sleep) {
-  breaths = compose(row, :barley, sleep).breaths
+  breaths =
+    compose(row, :barley, sleep).breaths.filter(breath => breath.scene.step_ms() is not none)
   for at in 1..breaths.size {
     expect breaths[at].length_ms() <= breaths[at - 1].length_ms()
   }
 
-  expect 2 * breaths[breaths.size - 1].step_ms <= breaths[0].step_ms
+  paces = breaths.filter_map(breath => breath.scene.step_ms())
+  expect 2 * paces[paces.size - 1] <= paces[0]
 }
 
 fn round_count(row: Str, sleep: Sleep) -> Int {
@@ -44,3 +46,17 @@ expect Sleep.all.map(sleep => round_count("1346-54.", sleep)) == [5, 8, 9]
 
 // It's the racket that wakes him, so he sleeps longer through a quiet row.
 expect round_count("1.......", :light) > round_count("12345678", :light)
+
+test "he breathes out and in by turns, and ends with a held breath and a sigh" (
+  row: Row,
+  scale: Scale,
+  sleep: Sleep,
+) {
+  breaths = compose(row, scale, sleep).breaths
+  for at in 1..breaths.size { expect breaths[at].way != breaths[at - 1].way }
+
+  held = breaths[breaths.size - 2]
+  expect held.way == :inward
+  expect breaths.count(breath => 4 * breath.still_ms > held.still_ms) == 1
+  expect players_in(breaths[breaths.size - 1]).has_all(Set.of(villagers))
+}

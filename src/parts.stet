@@ -62,6 +62,8 @@ pub fn of(player: Player, phrase: Phrase) -> List<Note> {
       from = (phrase.onset(half / 2) + phrase.onset((half + 1) / 2)) / 2
       notes.push(struck(player, lark_song[half % 4], from, 35))
     }
+
+    :snore | :whistle => {}
   }
 
   notes

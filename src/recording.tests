@@ -1,3 +1,4 @@
+import ./ending
 import ./listening { cents_off, strength }
 import ./village
 
@@ -8,7 +9,7 @@ fn heard(sound: [i16], from_ms: Int, until_ms: Int) -> List<F64> {
 }
 
 fn breath_of(way: tuning.Way, notes: List<Note>) -> Breath {
-  Breath { scene: :round(:piper), way, step_ms: 200, blow_ms: 500, still_ms: 100, notes }
+  Breath { scene: :round(:piper, 200), way, blow_ms: 500, still_ms: 100, notes }
 }
 
 test "one pipe sounds two notes, with silence where the breath turns" {
@@ -58,4 +59,19 @@ test "the call is brighter than the answer" {
   eighth_overtone = 8.0 * 440.5
   expect strength(heard(sound, 200, 400), eighth_overtone)
     > 2.0 * strength(heard(sound, 800, 1000), eighth_overtone)
+}
+
+test "the last chord comes in flat, rises into tune, and dies away" {
+  scale = each(Scale.all)
+  sound = record(Dance { scale, breaths: [ending.sigh(scale)] })
+  home_hertz = 440.0 * (F64(scale.home - 69) / 12.0).exp2()
+  expect cents_off(heard(sound, 2900, 3300), 2.0 * home_hertz) < -60
+
+  third = if scale is :ember { 1.2 } else { 1.25 }
+  for ratio in [1.0, third, 1.5, 2.0] {
+    expect cents_off(heard(sound, 6000, 6400), ratio * home_hertz) == 0
+  }
+
+  expect heard(sound, 9500, 9600).all(sample => sample.abs() < 100.0)
+  expect heard(sound, 9600, 10_300).all(sample => sample == 0.0)
 }

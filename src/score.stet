@@ -6,17 +6,18 @@ import ./village { Player }
 // of that breath.
 pub data Note { player: Player, pipe: Pipe, from: Int, until: Int }
 
-pub type Scene = round(newcomer: Player) | panting
+// `step_ms` is the pace of the dance.
+pub type Scene = round(newcomer: Player, step_ms: Size) | panting(step_ms: Size) | gasp | sigh
+
+pub fn Scene.step_ms(self) -> Size? {
+  match self {
+    :round(_, step_ms) | :panting(step_ms) => step_ms
+    :gasp | :sigh => none
+  }
+}
 
 // One breath out or in: the wind blows for `blow_ms`, and is then still for `still_ms`.
-pub data Breath {
-  scene: Scene,
-  way: Way,
-  step_ms: Size,
-  blow_ms: Size,
-  still_ms: Size,
-  notes: List<Note>,
-}
+pub data Breath { scene: Scene, way: Way, blow_ms: Size, still_ms: Size, notes: List<Note> }
 
 pub data Dance { scale: Scale, breaths: List<Breath> }
 

@@ -3,7 +3,6 @@ import ./reed { Voice }
 
 // Each player tends a set of pipes, which is some octaves from the piper's. `detune` is in cents,
 // and makes two sets beat. `side` is from -1 on the left to 1 on the right.
-// The players join the dance in this order.
 pub table Player | octave: Int | detune: Int | level: F64 | side: F64 | title: Str {
   piper          | 0           | 0           | 1.0        | -0.15     | "the piper"
   drone          | -1          | 0           | 0.42       | 0.1       | "the drone"
@@ -14,7 +13,22 @@ pub table Player | octave: Int | detune: Int | level: F64 | side: F64 | title: S
   threshers      | 0           | 7           | 0.36       | -0.7      | "the threshers"
   miller         | 0           | -11         | 0.55       | -0.5      | "the miller"
   larks          | 1           | 11          | 0.26       | 0.55      | "the larks"
+  snore          | -3          | 0           | 1.0        | 0.0       | "his snore"
+  whistle        | 0           | 0           | 0.6        | 0.0       | "his whistle"
 }
+
+// They join the dance in this order. The other two players are reeds that he sounds by himself.
+pub const villagers: [Player; 9] = [
+  :piper,
+  :drone,
+  :twin,
+  :reapers,
+  :oxherd,
+  :children,
+  :threshers,
+  :miller,
+  :larks,
+]
 
 pub fn Player.voice(self) -> Voice {
   match self {
@@ -24,8 +38,18 @@ pub fn Player.voice(self) -> Voice {
     :reapers => Voice { buzz_hertz: 2400.0, throat_hertz: 1000.0, hiss: 0.06 }
     :oxherd => Voice { buzz_hertz: 1100.0, throat_hertz: 420.0, throat: 1.3 }
     :children => Voice { buzz_hertz: 2200.0, throat_hertz: 2400.0, throat: 0.4, hollow: 0.8 }
-    :threshers => Voice { buzz_hertz: 3600.0, throat_hertz: 2900.0, hiss: 0.6, flutter: 0.01 }
+    :threshers => Voice { buzz_hertz: 3600.0, throat_hertz: 2900.0, hiss: 0.6 }
     :miller => Voice { buzz_hertz: 2300.0, throat_hertz: 1500.0, throat: 0.6, hollow: 1.0 }
     :larks => Voice { buzz_hertz: 1800.0, throat_hertz: 3100.0, throat: 0.3, hiss: 0.08 }
+
+    // The snore's tongue is so slack that you can hear each flap.
+    :snore => Voice {
+      buzz_hertz: 1500.0,
+      throat_hertz: 380.0,
+      throat: 3.0,
+      hiss: 0.9,
+      flutter: 0.12,
+    }
+    :whistle => Voice { buzz_hertz: 700.0, throat_hertz: 1500.0, hiss: 0.8, hollow: 0.7 }
   }
 }
