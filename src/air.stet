@@ -42,6 +42,7 @@ fn wind(breath: Breath, ms: Int) -> Fraction {
   done = ramp(ms, 0, breath.blow_ms)
   arch = 4 * done * (full - done) / full
   strength = match breath.scene {
+    :snoring => arch
     :round(_, _) => 620 + arch / 4
     :panting(_) => 750 + arch / 4
     :gasp => 550 + 450 * done / full

@@ -20,7 +20,7 @@ test "the air sags under a chord, and recovers after it" {
 }
 
 test "the wind begins and ends with nothing, so no note clicks" {
-  scene: Scene = each(:panting(100), :gasp, :sigh)
+  scene: Scene = each(:snoring, :panting(100), :gasp, :sigh)
   airs = of(Breath { ..breath_of(each(100, 9000), []), scene })
   expect airs[0].wind == 0 and airs[airs.size - 1].wind == 0
   expect airs[airs.size / 2].wind > full / 2

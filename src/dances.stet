@@ -5,7 +5,7 @@ import ./parts
 import ./phrases { Phrase }
 import ./rows { Row }
 import ./score { Breath, Dance, Note, Scene }
-import ./tuning { Scale, Way }
+import ./tuning { Scale, Way, root_pipe }
 import ./village { Player, villagers }
 
 // As he pants, each breath has room for only this many beats of the phrase.
@@ -28,17 +28,37 @@ fn danced(phrase: Phrase, players: [Player], scene: Scene, way: Way) -> Breath {
   Breath { scene, way, blow_ms, still_ms, notes }
 }
 
+// The snore is the root pipe's note, like the drone's but far lower.
+fn snore(until: Int) -> Note { Note { player: :snore, pipe: root_pipe, from: 0, until } }
+
+// Before anybody dances, he rattles as he breathes in and whistles as he breathes out.
+fn snoring(way: Way) -> Breath {
+  blow_ms = 1600
+  notes: List<Note> = match way {
+    :inward => [snore(blow_ms)]
+    :outward => [
+      snore(450),
+      Note { player: :whistle, pipe: 6, from: 200, until: 650 },
+      Note { player: :whistle, pipe: 4, from: 650, until: blow_ms },
+    ]
+  }
+
+  Breath { scene: :snoring, way, blow_ms, still_ms: 450, notes }
+}
+
 // A round is one breath out and one breath in. Rounds go on until he can bear no more, or until
 // the whole village has joined, which nobody could sleep through.
 pub fn compose(row: Row, scale: Scale, sleep: Sleep) -> Dance {
   phrase = phrases.of(row)
-  var sleeper = Giant(sleep), breaths = List<Breath>(), players = List<Player>()
+  var sleeper = Giant(sleep), players = List<Player>()
+  var breaths: List<Breath> = [snoring(:inward), snoring(:outward), snoring(:inward)]
   for newcomer in villagers {
     if sleeper.is_waking() { break }
     players.push(newcomer)
     for way in Way.all {
-      breath = danced(phrase, players, :round(newcomer, sleeper.step_ms()), way)
+      var breath = danced(phrase, players, :round(newcomer, sleeper.step_ms()), way)
       sleeper.hear(giant.racket(breath))
+      if way is :inward and sleeper.is_snoring() { breath.notes.push(snore(breath.blow_ms / 3)) }
       breaths.push(breath)
     }
   }

@@ -1,6 +1,12 @@
 import ./rows { Step }
 
-fn players_in(breath: Breath) -> Set<Player> { Set.of(breath.notes.map(note => note.player)) }
+fn villagers_notes(breath: Breath) -> List<Note> {
+  breath.notes.filter(note => villagers.has(note.player))
+}
+
+fn players_in(breath: Breath) -> Set<Player> {
+  Set.of(villagers_notes(breath).map(note => note.player))
+}
 
 fn rounds_of(dance: Dance) -> List<Breath> {
   dance.breaths.filter(breath => breath.scene is :round(_, _))
@@ -23,7 +29,7 @@ test "each round keeps its players, and opens more pipes than the last" (row: Ro
     before = players_in(breaths[at - 2])
     now = players_in(breaths[at])
     expect now.has_all(before) and now.size == before.size + 1
-    expect breaths[at].notes.size > breaths[at - 2].notes.size
+    expect villagers_notes(breaths[at]).size > villagers_notes(breaths[at - 2]).size
   }
 }
 
@@ -59,4 +65,12 @@ test "he breathes out and in by turns, and ends with a held breath and a sigh" (
   expect held.way == :inward
   expect breaths.count(breath => 4 * breath.still_ms > held.still_ms) == 1
   expect players_in(breaths[breaths.size - 1]).has_all(Set.of(villagers))
+}
+
+test "he snores into the dance, and stops as he stirs" (row: Row, sleep: Sleep) {
+  dance = compose(row, :barley, sleep)
+  rounds = rounds_of(dance)
+  expect dance.breaths[0].notes.all(note => note.player == :snore)
+  expect rounds[1].notes.any(note => note.player == :snore)
+  expect rounds[rounds.size - 1].notes.all(note => note.player != :snore)
 }

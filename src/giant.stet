@@ -20,6 +20,8 @@ pub fn Giant.step_ms(self) -> Int {
   4 * slowest_step_ms * @sleep.bears / (4 * @sleep.bears + 5 * @stir)
 }
 
+pub fn Giant.is_snoring(self) -> Bool { 5 * @stir < @sleep.bears }
+
 pub fn Giant.is_waking(self) -> Bool { @stir >= @sleep.bears }
 
 pub fn Giant.hear(edit self, racket: Size) { @stir += racket }

@@ -7,12 +7,17 @@ import ./village { Player }
 pub data Note { player: Player, pipe: Pipe, from: Int, until: Int }
 
 // `step_ms` is the pace of the dance.
-pub type Scene = round(newcomer: Player, step_ms: Size) | panting(step_ms: Size) | gasp | sigh
+pub type Scene =
+  | snoring
+  | round(newcomer: Player, step_ms: Size)
+  | panting(step_ms: Size)
+  | gasp
+  | sigh
 
 pub fn Scene.step_ms(self) -> Size? {
   match self {
     :round(_, step_ms) | :panting(step_ms) => step_ms
-    :gasp | :sigh => none
+    :snoring | :gasp | :sigh => none
   }
 }
 
@@ -23,4 +28,9 @@ pub data Dance { scale: Scale, breaths: List<Breath> }
 
 pub fn Breath.length_ms(self) -> Int { @blow_ms + @still_ms }
 
-pub fn Dance.length_ms(self) -> Int { @breaths.sum(breath => breath.length_ms()) }
+// When the breath with this index begins.
+pub fn Dance.start_ms(self, index: Size) -> Int {
+  @breaths[..index].sum(breath => breath.length_ms())
+}
+
+pub fn Dance.length_ms(self) -> Int { @start_ms(@breaths.size) }

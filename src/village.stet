@@ -13,7 +13,7 @@ pub table Player | octave: Int | detune: Int | level: F64 | side: F64 | title: S
   threshers      | 0           | 7           | 0.36       | -0.7      | "the threshers"
   miller         | 0           | -11         | 0.55       | -0.5      | "the miller"
   larks          | 1           | 11          | 0.26       | 0.55      | "the larks"
-  snore          | -3          | 0           | 1.0        | 0.0       | "his snore"
+  snore          | -3          | 0           | 0.33       | 0.0       | "his snore"
   whistle        | 0           | 0           | 0.6        | 0.0       | "his whistle"
 }
 
