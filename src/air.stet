@@ -17,7 +17,7 @@ const max_sag_cents = 170
 const lag_ms = 40
 
 // How much of the wind each open pipe gets.
-fn share(crowd: Size) -> Fraction { 12 * full * full / (11 * full + max(crowd, full)) }
+fn share(crowd: Size) -> Fraction { 24 * full * full / (23 * full + max(crowd, full)) }
 
 pub fn Air.pressure(self) -> Fraction { @wind * share(@crowd) / full }
 
@@ -43,11 +43,12 @@ fn wind(breath: Breath, ms: Int) -> Fraction {
   arch = 4 * done * (full - done) / full
   strength = match breath.scene {
     :snoring => arch
-    :round(_, _) => 620 + arch / 4
-    :panting(_) => 750 + arch / 4
-    :gasp => 550 + 450 * done / full
+
+    // He blows harder as his breath quickens.
+    :round(_, step_ms) | :panting(step_ms) => 820 - 300 * ramp(step_ms, 100, 270) / full + arch / 7
+    :gasp => 800 + 200 * done / full
     :sigh => {
-      swell = 550 * ramp(done, 0, 30) + 450 * ramp(done, 170, 300)
+      swell = 750 * ramp(done, 0, 30) + 250 * ramp(done, 170, 300)
       fade = full - ramp(done, 680, full)
       swell * fade * fade / (full * full * full)
     }

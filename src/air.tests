@@ -3,7 +3,7 @@ import ./score { Scene }
 fn with_pipes(pipes: Int) -> Air { Air { wind: full, crowd: pipes * full } }
 
 expect with_pipes(1).pressure() == full
-expect with_pipes(13).pressure() == full / 2
+expect with_pipes(25).pressure() == full / 2
 expect with_pipes(3).sag_cents() == 0
 expect with_pipes(8).sag_cents() == 40
 
@@ -24,4 +24,10 @@ test "the wind begins and ends with nothing, so no note clicks" {
   airs = of(Breath { ..breath_of(each(100, 9000), []), scene })
   expect airs[0].wind == 0 and airs[airs.size - 1].wind == 0
   expect airs[airs.size / 2].wind > full / 2
+}
+
+test "he blows harder as the dance races" {
+  slow = of(Breath { ..breath_of(1000, []), scene: :round(:piper, 270) })
+  fast = of(Breath { ..breath_of(1000, []), scene: :round(:larks, 120) })
+  expect fast[500].wind > slow[500].wind + 200
 }

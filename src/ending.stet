@@ -52,7 +52,7 @@ fn whistled(scale: Scale, way: Way) -> List<Note> {
 
 // The gasp drags the dancers' pipes into one chord, which is cut off when he holds his breath.
 pub fn gasp(dancers: [Player], scale: Scale) -> Breath {
-  notes = whistled(scale, :inward) + chord(dancers, from: 0, gap_ms: 190, until: gasp_ms)
+  notes = whistled(scale, :inward) + chord(dancers, from: 0, gap_ms: 130, until: gasp_ms)
   Breath { scene: :gasp, way: :inward, blow_ms: gasp_ms, still_ms: held_ms, notes }
 }
 

@@ -48,7 +48,7 @@ test "a big chord pulls a held note flat and soft" {
   crowded = heard(sound, 650, 850)
   expect cents_off(alone, 440.5) == 0
   expect cents_off(crowded, 440.5) == -40
-  expect strength(crowded, 430.4) < 0.7 * strength(alone, 440.5)
+  expect strength(crowded, 430.4) < 0.8 * strength(alone, 440.5)
 }
 
 test "the call is brighter than the answer" {

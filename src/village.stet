@@ -14,7 +14,7 @@ pub table Player | octave: Int | detune: Int | level: F64 | side: F64 | title: S
   miller         | 0           | -11         | 0.55       | -0.5      | "the miller"
   larks          | 1           | 11          | 0.26       | 0.55      | "the larks"
   snore          | -3          | 0           | 0.33       | 0.0       | "his snore"
-  whistle        | 0           | 0           | 0.6        | 0.0       | "his whistle"
+  whistle        | 0           | 0           | 0.85       | 0.0       | "his whistle"
 }
 
 // They join the dance in this order. The other two players are reeds that he sounds by himself.
