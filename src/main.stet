@@ -29,8 +29,8 @@ fn perform(row: Row, options: Options) {
   io.save_or_print(sound_path, add => add(sound))
 
   // The story mustn't end up in the sound.
-  told = story.call_and_answer(row, options.scale)
-  if sound_path is none { io.print_error(told.trim_end()) } else { Console.print(told.trim_end()) }
+  told = story.tell(row, dance)
+  if sound_path is none { io.print_error(told) } else { Console.print(told) }
 }
 
 fn main() -> u8 {

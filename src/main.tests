@@ -5,11 +5,25 @@ fn with_tool(scene: fn()) { scenarios.run(main, autostart: false, scene) }
 
 test "a row goes out as a call and comes home as an answer" with scenarios {
   with_tool(() => {
-    expect run_command("13 4 - 6.") == CommandResult {
+    expect run_command("13 4 - 6. --sleep light") == CommandResult {
       stdout: """
+        A harvest jig in the barley scale
+
         row     1   3   4   -   6   .
         call    D4  F#4 A4  -   D5  .
         answer  C#5 A4  E4  -   C#4 .
+
+        0:00  The giant snores.
+        0:06  Enter the piper, at 74 beats a minute.
+        0:12  Enter the drone, at 79 beats a minute.
+        0:18  Enter the piper's twin, at 91 beats a minute.
+        0:23  Enter the reapers, at 109 beats a minute.
+        0:27  Enter the oxherd, at 134 beats a minute.
+        0:30  Enter the children, at 162 beats a minute.
+        0:33  He stirs and pants, and the dance races.
+        0:39  He draws one enormous breath, and holds it.
+        0:45  He sighs, and the whole village plays the last chord.
+        0:55  He sleeps on.
 
         """,
     }

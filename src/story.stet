@@ -1,5 +1,7 @@
 // Tells the dance in words.
+import ./phrases
 import ./rows { Row, Step }
+import ./score { Breath, Dance }
 import ./tuning { Scale, Way }
 
 fn sung(step: Step, scale: Scale, way: Way) -> Text {
@@ -12,8 +14,42 @@ fn columns(title: Str, cells: [Text]) -> Text {
 }
 
 // The row, above the notes that it sounds on each breath.
-pub fn call_and_answer(row: Row, scale: Scale) -> Text {
+fn call_and_answer(row: Row, scale: Scale) -> Text {
   columns("row", row.map(step => step.sign()))
     + columns("call", row.map(step => sung(step, scale, :outward)))
     + columns("answer", row.map(step => sung(step, scale, :inward)))
 }
+
+pub fn title(row: Row, scale: Scale) -> Text {
+  "A harvest {phrases.of(row).meter.name} in the {scale.name} scale"
+}
+
+fn clock(ms: Int) -> Text { "{ms / 60_000}:{(ms / 1000 % 60).zero_pad(2)}" }
+
+// What there is to tell as a breath begins, if it begins something.
+fn news(breath: Breath, before: Breath?, steps_per_beat: Int) -> Text? {
+  match breath.scene {
+    :snoring if before is none => "The giant snores."
+    :round(newcomer, step_ms) if breath.way is :outward => {
+      "Enter {newcomer.title}, at {60_000 / (step_ms * steps_per_beat)} beats a minute."
+    }
+    :panting(_) if before?.scene is some(:round(_, _)) => "He stirs and pants, and the dance races."
+    :gasp => "He draws one enormous breath, and holds it."
+    :sigh => "He sighs, and the whole village plays the last chord."
+    else => none
+  }
+}
+
+pub fn tell(row: Row, dance: Dance) -> Text {
+  var told = "{title(row, dance.scale)}\n\n{call_and_answer(row, dance.scale)}\n"
+  steps_per_beat = phrases.of(row).meter.steps_per_beat
+  for at, breath in dance.breaths {
+    if news(breath, dance.breaths.get(at - 1), steps_per_beat) is some(line) {
+      told.add("{clock(dance.start_ms(at))}  {line}\n")
+    }
+  }
+
+  told + "{clock(dance.length_ms())}  He sleeps on."
+}
+
+expect clock(61_999) == "1:01"
