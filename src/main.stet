@@ -5,40 +5,54 @@ import ./dances
 import ./giant { Sleep }
 import ./recording
 import ./reed
-import ./rows { Row }
+import ./rows
+import ./seeds { Choice }
 import ./story
 import ./tuning { Scale }
 import ./wav
 
 // Plays a harvest dance on reed pipes that a sleeping giant blows, and saves it as a WAV.
 data Options {
-  row: List<Text>,         // pipes 1 to 8, with - to hold and . to rest, as in 1346-54.
-  scale: Scale = :barley,  // how the pipes are tuned
-  sleep: Sleep = :sound,   // how well the giant sleeps
-  out: cli.FileOrDash?,    // where the sound goes, or - to print it (dance.wav by default)
-}
+  row: List<Text>,        // pipes 1 to 8, with - to hold and . to rest, as in 1346-54.
+  seed: Int?,             // let this number choose the row (with neither, chance chooses)
+  scale: Scale?,          // how the pipes are tuned, in place of barley or the seed's choice
+  sleep: Sleep = :sound,  // how well the giant sleeps
+  out: cli.FileOrDash?,   // where the sound goes, or - to print it (dance.wav by default)
+} where row.is_empty() or seed is none, "give a row or a seed, but not both"
 
 Options is cli.Cli {
-  row as "ROW", scale as "--scale", sleep as "--sleep", out as "-o --out"
+  row as "ROW", seed as "--seed", scale as "--scale", sleep as "--sleep", out as "-o --out"
 }
 
-fn perform(row: Row, options: Options) {
-  dance = dances.compose(row, options.scale, options.sleep)
+// The row and the scale, and the seed that chose them if the user typed no row.
+fn chosen(options: Options) -> (Choice, Int?) {
+  if not options.row.is_empty() {
+    row = rows.parse(options.row.join(" "))
+    return (Choice { row, scale: options.scale else :barley }, none)
+  }
+
+  seed = options.seed else Random.below(100_000)
+  choice = seeds.choose(seed)
+  (Choice { ..choice, scale: options.scale else choice.scale }, seed)
+}
+
+fn perform(choice: Choice, seed: Int?, options: Options) {
+  dance = dances.compose(choice.row, choice.scale, options.sleep)
   sound = wav.encode(recording.record(dance), reed.frames_per_second)
   sound_path: Path? = if options.out is some(out) { out.path() } else { "dance.wav" }
   io.save_or_print(sound_path, add => add(sound))
 
   // The story mustn't end up in the sound.
-  told = story.tell(row, dance)
+  told = story.tell(choice.row, seed, dance)
   if sound_path is none { io.print_error(told) } else { Console.print(told) }
 }
 
 fn main() -> u8 {
   options = cli.read<Options>("reeds") catch e { return cli.report(e) }
-  row = rows.parse(options.row.join(" ")) catch problem {
+  (choice, seed) = chosen(options) catch problem {
     return cli.report(cli.invalid("reeds", problem.message))
   }
 
-  perform(row, options) catch e { return io.report(1, "reeds: {e}") }
+  perform(choice, seed, options) catch e { return io.report(1, "reeds: {e}") }
   0
 }

@@ -48,3 +48,11 @@ test "a file that can't be saved is reported" with scenarios {
     expect failure.stderr.contains("no such file or folder")
   })
 }
+
+test "a seed chooses a row, in the scale that's asked for" with scenarios {
+  with_tool(() => {
+    expect run_command("--seed 7 --scale moon --sleep light").stdout
+      .contains("in the moon scale, from seed 7\n")
+    expect run_command("123 --seed 7").exit_code == 2
+  })
+}

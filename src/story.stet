@@ -20,8 +20,9 @@ fn call_and_answer(row: Row, scale: Scale) -> Text {
     + columns("answer", row.map(step => sung(step, scale, :inward)))
 }
 
-pub fn title(row: Row, scale: Scale) -> Text {
-  "A harvest {phrases.of(row).meter.name} in the {scale.name} scale"
+pub fn title(row: Row, seed: Int?, scale: Scale) -> Text {
+  dance = "A harvest {phrases.of(row).meter.name} in the {scale.name} scale"
+  if seed is some(number) { "{dance}, from seed {number}" } else { dance }
 }
 
 fn clock(ms: Int) -> Text { "{ms / 60_000}:{(ms / 1000 % 60).zero_pad(2)}" }
@@ -40,8 +41,8 @@ fn news(breath: Breath, before: Breath?, steps_per_beat: Int) -> Text? {
   }
 }
 
-pub fn tell(row: Row, dance: Dance) -> Text {
-  var told = "{title(row, dance.scale)}\n\n{call_and_answer(row, dance.scale)}\n"
+pub fn tell(row: Row, seed: Int?, dance: Dance) -> Text {
+  var told = "{title(row, seed, dance.scale)}\n\n{call_and_answer(row, dance.scale)}\n"
   steps_per_beat = phrases.of(row).meter.steps_per_beat
   for at, breath in dance.breaths {
     if news(breath, dance.breaths.get(at - 1), steps_per_beat) is some(line) {

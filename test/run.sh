@@ -10,6 +10,13 @@ grep -q 'call    E4  G4  B4  E5' story
 cmp dance.wav printed.wav
 cmp story told
 
+# With no row, it names a seed. That seed, or the row that it chose, makes the same dance again.
+"$PROGRAM" --scale rye -o chance.wav > story
+"$PROGRAM" --scale rye -o seed.wav --seed "$(sed -n 's/.*from seed //p' story)" > /dev/null
+"$PROGRAM" --scale rye -o row.wav "$(sed -n 's/^row //p' story)" > /dev/null
+cmp chance.wav seed.wav
+cmp chance.wav row.wav
+
 code=0
 "$PROGRAM" 9 2> complaint || code=$?
 test "$code" = 2
