@@ -19,7 +19,7 @@ pub type Degree = Int where -12 <= it <= 24
 // so that an answer has a shape of its own and isn't just the call in another key.
 pub table Scale | home: Int | outward: [Degree; 9]            | inward: [Degree; 9] {
   barley        | 62        | [0, 0, 2, 4, 7, 9, 12, 14, 16]  | [-5, 11, 9, 7, 2, 4, -1, -3, -5]
-  rye           | 67        | [0, 0, 2, 4, 7, 10, 12, 14, 16] | [-2, 2, 0, -2, 5, 7, 10, 12, 14]
+  rye           | 67        | [0, 0, 2, 4, 7, 10, 12, 14, 16] | [-2, 2, 0, -2, 5, 12, 10, 7, 14]
   moon          | 60        | [0, 0, 2, 4, 7, 11, 12, 14, 16] | [-3, 9, 11, 12, 4, 2, 0, -1, -3]
   ember         | 64        | [0, 0, 2, 3, 7, 8, 12, 14, 15]  | [-5, 11, 8, 7, 2, 5, -1, -4, -5]
 }
@@ -87,4 +87,10 @@ test "the chord pipes make a major or a minor chord on both breaths" {
   chord = Set.of(chord_pipes.map(pipe => (scale.degree(pipe, way) - root).floor_mod(12)))
   expect chord == Set.of([0, 4, 7]) or chord == Set.of([0, 3, 7])
   expect (scale.degree(fifth_pipe, way) - root).floor_mod(12) == 7
+}
+
+test "no four pipes in a row climb on both breaths" {
+  scale = each(Scale.all)
+  first = each(1..6)
+  expect not scale.inward[first..first + 4].is_sorted()
 }
