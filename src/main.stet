@@ -1,8 +1,10 @@
 // The command: it reads the options, and saves or prints what the other modules make.
 import cli
+import error
 import io
 import ./dances
 import ./giant { Sleep }
+import ./picture
 import ./recording
 import ./reed
 import ./rows
@@ -17,7 +19,8 @@ data Options {
   seed: Int?,             // let this number choose the row (with neither, chance chooses)
   scale: Scale?,          // how the pipes are tuned, in place of barley or the seed's choice
   sleep: Sleep = :sound,  // how well the giant sleeps
-  out: cli.FileOrDash?,   // where the sound goes, or - to print it (dance.wav by default)
+  out: cli.FileOrDash?,   // where the sound goes, in place of dance.wav
+  picture: cli.File?,     // also draw the dance, as an SVG
 } where row.is_empty() or seed is none, "give a row or a seed, but not both"
 
 Options is cli.Cli {
@@ -41,6 +44,15 @@ fn perform(choice: Choice, seed: Int?, options: Options) {
   sound = wav.encode(recording.record(dance), reed.frames_per_second)
   sound_path: Path? = if options.out is some(out) { out.path() } else { "dance.wav" }
   io.save_or_print(sound_path, add => add(sound))
+
+  if options.picture is some(file) {
+    if sound_path is some(saved) and io.is_same_file(saved, file.path()) {
+      fail error.other("the picture would overwrite the sound, so it wasn't saved")
+    }
+
+    drawing = picture.draw(dance, story.title(choice.row, seed, choice.scale))
+    io.save_or_print(file.path(), add => add(drawing))
+  }
 
   // The story mustn't end up in the sound.
   told = story.tell(choice.row, seed, dance)

@@ -56,3 +56,13 @@ test "a seed chooses a row, in the scale that's asked for" with scenarios {
     expect run_command("123 --seed 7").exit_code == 2
   })
 }
+
+test "the picture is saved, but never over the sound" with scenarios {
+  with_tool(() => {
+    expect run_command("1 --sleep light --picture dance.svg").exit_code == 0
+    expect read_file_bytes("dance.svg") is some(file) and file.starts_with("<svg")
+
+    expect run_command("1 --sleep light --picture ./dance.wav").exit_code == 1
+    expect read_file_bytes("dance.wav") is some(kept) and kept.starts_with("RIFF")
+  })
+}
