@@ -32,6 +32,18 @@ pub fn Air.bend_cents(self, note: Note) -> Int {
   (note.player.detune - @sag_cents()) * (full - @calm) / full
 }
 
+pub proof fn more_pipes_never_help(few: Air, many: Air, note: Note) {
+  require few.wind == many.wind, few.calm == many.calm, few.crowd <= many.crowd
+  claim many.pressure() <= few.pressure()
+  claim many.bend_cents(note) <= few.bend_cents(note)
+}
+
+// The ear hears a tenth of a semitone. But nothing may droop as far as the next whole tone.
+pub proof fn big_chords_sag(air: Air, note: Note) {
+  claim if air.crowd >= 7000 and air.calm == 0 { air.bend_cents(note) <= note.player.detune - 30 }
+  claim air.bend_cents(note) > -200
+}
+
 // Rises from nothing at `from` to full at `until`.
 fn ramp(now: Int, from: Int, until: Int) -> Fraction {
   if now <= from { 0 } else if now >= until { full } else { full * (now - from) / (until - from) }
@@ -58,15 +70,20 @@ fn wind(breath: Breath, ms: Int) -> Fraction {
 }
 
 fn calm(breath: Breath, ms: Int) -> Fraction {
-  if breath.scene is :sigh {
-    ramp(ms, breath.blow_ms * 36 / 100, breath.blow_ms * 55 / 100)
-  } else {
-    0
-  }
+  if breath.scene is :sigh { ramp(ramp(ms, 0, breath.blow_ms), 360, 550) } else { 0 }
 }
 
 // The air in each millisecond for which the wind blows.
 pub fn of(breath: Breath) -> List<Air> {
+  claim result.size == breath.blow_ms
+
+  // However many pipes are open, the last two fifths of the sigh are in tune.
+  claim if breath.scene is :sigh {
+    every ms in (3 * breath.blow_ms).ceil_div(5)..breath.blow_ms {
+      every note in breath.notes { result[ms].bend_cents(note) == 0 }
+    }
+  }
+
   var open = List.filled(breath.blow_ms, 0)
   for note in breath.notes {
     for ms in note.from..min(note.until, breath.blow_ms) { open[ms] += 1 }

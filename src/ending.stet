@@ -23,6 +23,11 @@ fn chord_part(player: Player) -> List<Pipe> {
 
 // The players come in one after another, `gap_ms` apart, and hold their pipes open.
 fn chord(players: [Player], from: Int, gap_ms: Int, until: Int) -> List<Note> {
+  claim every note in result { note.until == until and note.pipe is 0 | 1 | 3 | 4 | 6 | 8 }
+  claim every player in players {
+    player is :snore | :whistle or any note in result { note.player == player }
+  }
+
   var notes = List<Note>()
   for place, player in players {
     for pipe in chord_part(player) {
@@ -36,6 +41,8 @@ fn chord(players: [Player], from: Int, gap_ms: Int, until: Int) -> List<Note> {
 // His own breath whistles through all eight pipes: upward as he gasps, and downward as he sighs.
 // It slows as it goes.
 fn whistled(scale: Scale, way: Way) -> List<Note> {
+  claim every note in result { note.until < 4000 }
+
   var pipes: List<Pipe> = [1, 2, 3, 4, 5, 6, 7, 8]
   pipes.sort_by(pipe => scale.degree(pipe, way))
   if way is :outward { pipes.reverse() }
@@ -56,8 +63,23 @@ pub fn gasp(dancers: [Player], scale: Scale) -> Breath {
   Breath { scene: :gasp, way: :inward, blow_ms: gasp_ms, still_ms: held_ms, notes }
 }
 
+// Every pipe that's open in the second half of the breath sounds the home note, its third or its
+// fifth, and every villager holds a pipe to the end. Then there's a silence.
+pub spec fn ends_at_home(last: Breath, scale: Scale) -> Bool {
+  last.scene is :sigh
+    and last.still_ms >= 500
+    and every note in last.notes {
+      2 * note.until < last.blow_ms or scale.degree(note.pipe, last.way) % 12 is 0 | 3 | 4 | 7
+    }
+    and every villager in villagers {
+      any note in last.notes { note.player == villager and note.until == last.blow_ms }
+    }
+}
+
 // Everybody plays, even those who never got to dance.
 pub fn sigh(scale: Scale) -> Breath {
+  claim ends_at_home(result, scale)
+
   notes = whistled(scale, :outward) + chord(villagers, from: 1800, gap_ms: 45, until: sigh_ms)
   Breath { scene: :sigh, way: :outward, blow_ms: sigh_ms, still_ms: rest_ms, notes }
 }

@@ -24,7 +24,12 @@ pub fn Giant.is_snoring(self) -> Bool { 5 * @stir < @sleep.bears }
 
 pub fn Giant.is_waking(self) -> Bool { @stir >= @sleep.bears }
 
-pub fn Giant.hear(edit self, racket: Size) { @stir += racket }
+pub fn Giant.hear(edit self, racket: Size) {
+  claim @stir == old @stir + racket
+  claim @step_ms() <= (old self).step_ms()
+
+  @stir += racket
+}
 
 // How many pipes are open in a breath, on average, in hundredths.
 pub fn racket(breath: Breath) -> Size {

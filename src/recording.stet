@@ -39,6 +39,8 @@ fn play(edit mix: [F64], note: Note, hertz: F64, edit tongue: Reed, airs: [Air])
 
 // The sound of the part of a breath in which the wind blows, at no particular level.
 fn blown(breath: Breath, scale: Scale, seed: Int) -> List<i32> {
+  claim result.size == breath.blow_ms * samples_per_ms
+
   airs = air.of(breath)
   var mix = List.filled(breath.blow_ms * samples_per_ms, 0.0)
   for number, note in breath.notes {
@@ -56,14 +58,45 @@ fn blown(breath: Breath, scale: Scale, seed: Int) -> List<i32> {
 
 // Scales a sound so that its loudest sample is at the ceiling.
 fn leveled(sound: [i32]) -> List<i16> {
+  claim result.size == sound.size
+  claim every at in 0..sound.size {
+    if sound[at] == 0 { result[at] == 0 }
+  }
+
+  claim every sample in result { -ceiling <= sample <= ceiling }
+
   var peak = 1
   for sample in sound { peak = max(peak, Int(sample).abs()) }
   sound.map(sample => i16(Int(sample) * ceiling / peak))
 }
 
+spec fn samples_in(breaths: [Breath]) -> Int {
+  96 * breaths.sum(breath => breath.blow_ms + breath.still_ms)
+}
+
+// Whether the sample at `at` comes after one breath has stopped blowing, and before the next.
+spec fn is_still(breaths: [Breath], at: Int) -> Bool {
+  last = breaths.last() else return false
+  earlier = breaths[..breaths.size - 1]
+  start = samples_in(earlier)
+  if at < start { is_still(earlier, at) } else { at >= start + 96 * last.blow_ms }
+}
+
 pub fn record(dance: Dance) -> List<i16> {
+  claim result.size == samples_in(dance.breaths)
+  claim every at in 0..result.size {
+    if is_still(dance.breaths, at) { result[at] == 0 }
+  }
+
+  claim every sample in result { -32_000 < sample < 32_000 }
+
   var sound = List<i32>()
-  for breath in dance.breaths {
+  for done, breath in dance.breaths {
+    invariant sound.size == samples_in(dance.breaths[..done])
+    invariant every at in 0..sound.size {
+      if is_still(dance.breaths[..done], at) { sound[at] == 0 }
+    }
+
     sound.extend(blown(breath, dance.scale, seed: sound.size))
     sound.grow_by(breath.still_ms * samples_per_ms, 0)
   }
