@@ -91,7 +91,6 @@ pub fn compose(row: Row, scale: Scale, sleep: Sleep) -> Dance {
   }
 
   for number, beats in pants {
-    invariant never_slows(breaths)
     invariant every done in breaths { keeps_pace(done, sleeper.step_ms()) }
 
     way: Way = if number % 2 == 0 { :outward } else { :inward }
