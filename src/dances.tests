@@ -74,3 +74,10 @@ test "he snores into the dance, and stops as he stirs" (row: Row, sleep: Sleep) 
   expect rounds[1].notes.any(note => note.player == :snore)
   expect rounds[rounds.size - 1].notes.all(note => note.player != :snore)
 }
+
+test "every note lies within the wind of its breath" (row: Row, scale: Scale, sleep: Sleep) {
+  for breath in compose(row, scale, sleep).breaths {
+    expect breath.still_ms > 0
+    expect breath.notes.all(note => 0 <= note.from < note.until <= breath.blow_ms)
+  }
+}

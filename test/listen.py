@@ -1,0 +1,50 @@
+#!/usr/bin/env python3
+"""Runs the longest, the busiest and the shortest rows, and reads the files as other programs do."""
+import array
+import cmath
+import math
+import os
+import re
+import subprocess
+import wave
+from xml.etree import ElementTree
+
+RATE = 48000
+
+
+def strength(sound, hertz):
+    return abs(sum(
+        sample * (1 - math.cos(math.tau * at / len(sound))) * cmath.exp(-1j * math.tau * hertz * at / RATE)
+        for at, sample in enumerate(sound)))
+
+
+def check(row, scale, sleep, home_hertz):
+    command = [os.environ["PROGRAM"], row, "--scale", scale, "--sleep", sleep, "--picture", "dance.svg"]
+    story = subprocess.check_output(command, text=True)
+    ElementTree.parse("dance.svg")
+    with wave.open("dance.wav") as file:
+        assert file.getparams()[:3] == (2, 2, RATE)
+        samples = array.array("h", file.readframes(file.getnframes()))
+    left = samples[::2]
+
+    def told(words):
+        minutes, seconds = re.search(r"(\d+):(\d\d)  " + words, story).groups()
+        return (60 * int(minutes) + int(seconds)) * RATE
+
+    assert len(left) // RATE * RATE == told("He sleeps on")
+    assert 25000 < max(max(samples), -min(samples)) < 32000
+
+    # The held breath is silent, and so is the end.
+    sigh = told("He sighs")
+    assert not any(samples[2 * (sigh - 2 * RATE):2 * sigh])
+    assert not any(samples[-RATE:])
+
+    # The last chord's home note is within 5 cents of true.
+    chord = left[-4 * RATE:-7 * RATE // 2]
+    flat, true, sharp = (strength(chord, home_hertz * 2 ** (cents / 1200)) for cents in (-10, 0, 10))
+    assert flat < true > sharp
+
+
+check("1" + "." * 31, "ember", "deep", 329.63)
+check("12345678" * 4, "rye", "deep", 392.00)
+check("8", "barley", "light", 293.66)
