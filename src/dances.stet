@@ -90,6 +90,7 @@ pub fn compose(row: Row, scale: Scale, sleep: Sleep) -> Dance {
     }
   }
 
+  sleeper.startle()
   for number, beats in pants {
     invariant every done in breaths { keeps_pace(done, sleeper.step_ms()) }
 

@@ -81,3 +81,8 @@ test "every note lies within the wind of its breath" (row: Row, scale: Scale, sl
     expect breath.notes.all(note => 0 <= note.from < note.until <= breath.blow_ms)
   }
 }
+
+test "the quietest row still sets the deepest sleeper racing" {
+  dance = compose(rows.parse("1" + ".".repeat(each(26, 29, 31))), :barley, :deep)
+  expect dance.breaths.first_where(breath => breath.scene is :panting(_))?.scene == :panting(120)
+}

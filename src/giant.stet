@@ -31,6 +31,13 @@ pub fn Giant.hear(edit self, racket: Size) {
   @stir += racket
 }
 
+// Takes him to the edge of waking, however little he has heard.
+pub fn Giant.startle(edit self) {
+  claim @is_waking() and @step_ms() <= (old self).step_ms()
+
+  @stir = max(@stir, @sleep.bears)
+}
+
 // How many pipes are open in a breath, on average, in hundredths.
 pub fn racket(breath: Breath) -> Size {
   100 * breath.notes.sum(note => note.until - note.from) / breath.blow_ms
