@@ -16,3 +16,19 @@
 5. More pipes join with each round, and the dance only gets faster, until he holds his breath.
 6. Any row ends in tune and at rest, with the whole village on the home chord.
 7. The sound never clips.
+
+## Other rules
+- A row that divides into neither twos nor threes gets one more step, as a hold. One of fewer than
+  eight steps is repeated until it fills a breath. A hold after a rest is more rest.
+- A round is one breath out and one in. The breath is still for the last third of its last step, so
+  the beat carries on.
+- The racket is how many pipes are open, on average, so he sleeps longer through a row of rests.
+  He never sleeps through more than nine rounds: the whole village sets him panting at full pace.
+- A panting breath plays only the first two beats of the row, and then only the first.
+- The bass, the drone and the snore use a ninth pipe, which a row can't name.
+- Three open pipes don't sag, and more do.
+- There's no echo, since it would sound while his breath is still.
+- The same row, scale and sleep always give the same file, whether the row was typed or a seed chose
+  it. Every file peaks at 1 dB below full scale.
+- An existing file is replaced. If the picture and the sound name the same file, the sound is kept
+  and the run fails.
