@@ -22,10 +22,16 @@ fn chord_part(player: Player) -> List<Pipe> {
 }
 
 // The players come in one after another, `gap_ms` apart, and hold their pipes open.
-fn chord(players: [Player], from: Int, gap_ms: Int, until: Int) -> List<Note> {
-  claim every note in result { note.until == until and note.pipe is 0 | 1 | 3 | 4 | 6 | 8 }
+fn chord(players: [Player], from: Int, gap_ms: Size, until: Int) -> List<Note> {
+  claim every note in result {
+    note.until == until and chord_part(note.player).has(note.pipe)
+  }
+
+  claim every note in result { note.from <= from + players.size * gap_ms }
   claim every player in players {
-    player is :snore | :whistle or any note in result { note.player == player }
+    every pipe in chord_part(player) {
+      any note in result { note.player == player and note.pipe == pipe }
+    }
   }
 
   var notes = List<Note>()
@@ -41,7 +47,7 @@ fn chord(players: [Player], from: Int, gap_ms: Int, until: Int) -> List<Note> {
 // His own breath whistles through all eight pipes: upward as he gasps, and downward as he sighs.
 // It slows as it goes.
 fn whistled(scale: Scale, way: Way) -> List<Note> {
-  claim every note in result { note.until < 4000 }
+  claim every note in result { note.player is :whistle and note.until < 4000 }
 
   var pipes: List<Pipe> = [1, 2, 3, 4, 5, 6, 7, 8]
   pipes.sort_by(pipe => scale.degree(pipe, way))
@@ -63,16 +69,48 @@ pub fn gasp(dancers: [Player], scale: Scale) -> Breath {
   Breath { scene: :gasp, way: :inward, blow_ms: gasp_ms, still_ms: held_ms, notes }
 }
 
-// Every pipe that's open in the second half of the breath sounds the home note, its third or its
-// fifth, and every villager holds a pipe to the end. Then there's a silence.
+// The home chord is minor in the ember scale, and major in the others.
+spec fn third(scale: Scale) -> Int {
+  match scale {
+    :barley | :rye | :moon => 4
+    :ember => 3
+  }
+}
+
+// How many semitones above the home note a note sounds, as he breathes out.
+spec fn height(note: Note, scale: Scale) -> Int {
+  scale.degree(note.pipe, :outward) + 12 * note.player.octave
+}
+
+spec fn interval(note: Note, scale: Scale) -> Int { height(note, scale).floor_mod(12) }
+
+spec fn fills_second_half(note: Note, breath: Breath) -> Bool {
+  2 * note.from <= breath.blow_ms and note.until == breath.blow_ms
+}
+
+// The second half of the breath is the scale's own home chord: all three of its notes and no
+// other, with the home note at the bottom. Every villager plays in it. Then there's a silence.
 pub spec fn ends_at_home(last: Breath, scale: Scale) -> Bool {
+  home_chord = [0, third(scale), 7]
   last.scene is :sigh
+    and last.way is :outward
+    and last.blow_ms >= 4000
     and last.still_ms >= 500
     and every note in last.notes {
-      2 * note.until < last.blow_ms or scale.degree(note.pipe, last.way) % 12 is 0 | 3 | 4 | 7
+      2 * note.until < last.blow_ms or home_chord.has(interval(note, scale))
+    }
+    and every wanted in home_chord {
+      any note in last.notes {
+        interval(note, scale) == wanted and fills_second_half(note, last)
+      }
+    }
+    and any bass in last.notes {
+      interval(bass, scale) == 0
+        and fills_second_half(bass, last)
+        and every note in last.notes { height(bass, scale) <= height(note, scale) }
     }
     and every villager in villagers {
-      any note in last.notes { note.player == villager and note.until == last.blow_ms }
+      any note in last.notes { note.player == villager and fills_second_half(note, last) }
     }
 }
 
