@@ -1,5 +1,5 @@
 // Fits a row to a meter, so that it fills one breath.
-import ./rows { Row, RowPipe }
+import ./rows { Row, RowPipe, Step }
 
 // `lilt` is how late the second step of a beat comes, in hundredths of a step.
 pub table Meter | steps_per_beat: Int | lilt: Int {
@@ -14,15 +14,71 @@ pub data Phrase { meter: Meter, steps: Int, tones: List<Tone> }
 
 const min_steps = 8
 
+// How many steps go by before the row comes round again.
+spec fn period(row: Row) -> Int {
+  if row.size % 2 == 0 or row.size % 3 == 0 { row.size } else { row.size + 1 }
+}
+
+// How many steps a breath of this row has.
+pub spec fn steps_in(row: Row) -> Int {
+  match period(row) {
+    2 | 4 => 8
+    3 => 9
+    6 => 12
+    else => period(row)
+  }
+}
+
+// What the row asks for at one step of a breath.
+pub spec fn step_at(row: Row, at: Int) -> Step { row.get(at % period(row)) else :hold }
+
+// Whether the row uncovers this pipe at step `from`, and holds it until step `until` and no longer.
+pub spec fn asks_for(row: Row, pipe: Int, from: Int, until: Int) -> Bool {
+  holds(row, pipe, from, until, steps_in(row))
+}
+
+// The same, if the breath were to end after `steps`.
+spec fn holds(row: Row, pipe: Int, from: Int, until: Int, steps: Int) -> Bool {
+  0 <= from < until <= steps
+    and (step_at(row, from) is :open(typed) and typed == pipe)
+    and every at in from + 1..until { step_at(row, at) is :hold }
+    and (until == steps or step_at(row, until) is not :hold)
+}
+
+// Whether these are just the tones that the row asks for in its first `steps`, each once.
+pub spec fn follows(tones: [Tone], row: Row, steps: Int) -> Bool {
+  every tone in tones { holds(row, tone.pipe, tone.from, tone.until, steps) }
+    and every at in 0..steps {
+      if step_at(row, at) is :open(_) {
+        any tone in tones { tone.from == at }
+      }
+    }
+    and every later in 0..tones.size {
+      every earlier in 0..later { tones[earlier].until <= tones[later].from }
+    }
+}
+
 // A row that doesn't divide into twos or threes holds its last step a little longer, and one
 // that's too short for a breath is repeated.
 pub fn of(row: Row) -> Phrase {
+  claim result.steps == steps_in(row)
+  claim follows(result.tones, row, result.steps)
+
   var whole_beats = copy row[..]
   if row.size % 2 != 0 and row.size % 3 != 0 { whole_beats.push(:hold) }
 
   var tones = List<Tone>(), steps = 0
   while steps < min_steps {
-    for step in whole_beats {
+    invariant steps % period(row) == 0 and 0 <= steps <= steps_in(row)
+    invariant follows(tones, row, steps)
+
+    spec start = steps
+    for at, step in whole_beats {
+      invariant steps == start + at
+      invariant follows(tones, row, steps)
+
+      prove steps % period(row) == at
+      prove step == step_at(row, steps)
       match step {
         :open(pipe) => tones.push(Tone { pipe, from: steps, until: steps + 1 })
         :hold => if tones[tones.size - 1].until == steps { tones[tones.size - 1].until += 1 }

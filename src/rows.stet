@@ -16,8 +16,34 @@ pub table Problem | message: LogLine {
   too_long        | "one breath carries at most 32 steps"
 }
 
+// The sign that a step is typed as.
+spec fn key(step: Step) -> Int {
+  match step {
+    :open(pipe) => Int('0') + pipe
+    :hold => Int('-')
+    :rest => Int('.')
+  }
+}
+
+spec fn is_spacing(sign: u8) -> Bool { sign is ' ' | ',' | '|' }
+
+spec fn spells(signs: [u8], steps: [Step]) -> Bool {
+  steps.size == signs.size and every at in 0..steps.size { key(steps[at]) == signs[at] }
+}
+
+spec fn is_playable(signs: [u8]) -> Bool {
+  1 <= signs.size <= 32
+    and signs[0] is '1'..='8'
+    and every sign in signs { sign is '1'..='8' | '-' | '.' }
+}
+
 // Spaces, commas and bar lines are only there for the reader.
 pub fn parse(text: Str) -> Row {
+  claim succeeds == is_playable(text.bytes.filter(sign => not is_spacing(sign)))
+  claim if succeeds {
+    spells(text.bytes.filter(sign => not is_spacing(sign)), result)
+  }
+
   var steps = List<Step>()
   for sign in text.bytes {
     match sign {
