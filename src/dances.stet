@@ -1,8 +1,9 @@
 // Turns a row into a whole dance.
+import ./dance_rules { carries_row, plays_row, opens_on, closes_before, was_typed }
 import ./ending
 import ./giant { Giant, Sleep }
 import ./parts
-import ./phrases { Phrase }
+import ./phrases { Phrase, Tone }
 import ./rows { Row }
 import ./score { Breath, Dance, Note, Scene }
 import ./tuning { Scale, Way, root_pipe }
@@ -11,21 +12,64 @@ import ./village { Player, villagers }
 // As he pants, each breath has room for only this many beats of the phrase.
 const pants = [2, 2, 2, 2, 2, 2, 1, 1, 1, 1, 1, 1, 1, 1, 1]
 
+// No dance comes near this pace. At a few milliseconds a step, notes would round away to nothing.
+const shortest_step_ms = 20
+
+// One player's part, in milliseconds. Whatever the wind doesn't last for is cut off.
+fn timed(player: Player, phrase: Phrase, step_ms: Size, blow_ms: Int) -> List<Note> {
+  require step_ms >= shortest_step_ms
+  proved require blow_ms == phrase.steps * step_ms - step_ms / 3
+  claim every note in result { note.player == player }
+  claim if player is :piper and phrase.has_room_for_tones() {
+    sounds(result, phrase.tones, step_ms)
+  }
+
+  var notes = List<Note>()
+  for at, note in parts.of(player, phrase) {
+    invariant if player is :piper and phrase.has_room_for_tones() {
+      sounds(notes, phrase.tones[..at], step_ms)
+    }
+
+    from = note.from * step_ms / 100
+    until = min(note.until * step_ms / 100, blow_ms)
+    if from < until { notes.push(Note { ..note, from, until }) }
+  }
+
+  notes
+}
+
+spec fn sounds(notes: [Note], tones: [Tone], step_ms: Int) -> Bool {
+  notes.size == tones.size and every at in 0..tones.size {
+    notes[at].player is :piper
+      and notes[at].pipe == tones[at].pipe
+      and opens_on(notes[at], tones[at].from, step_ms)
+      and closes_before(notes[at], tones[at].until, step_ms)
+  }
+}
+
 // The breath turns within the last step, so that the dancers keep their beat.
 fn danced(phrase: Phrase, players: [Player], scene: Scene, way: Way) -> Breath {
   claim result.scene == scene
   claim scene.step_ms() is some(pace) and result.blow_ms + result.still_ms == phrase.steps * pace
+  claim every row: Row {
+    if phrase.is_of(row) and players.size > 0 and players.is_prefix_of(villagers) {
+      carries_row(result, row)
+    }
+  }
 
   step_ms = scene.step_ms() else panic("only rounds and pants are danced")
   still_ms = step_ms / 3
   blow_ms = phrase.steps * step_ms - still_ms
   var notes = List<Note>()
-  for player in players {
-    for note in parts.of(player, phrase) {
-      from = note.from * step_ms / 100
-      until = min(note.until * step_ms / 100, blow_ms)
-      if from < until { notes.push(Note { ..note, from, until }) }
+  for place, player in players {
+    invariant if place == 0 { notes.is_empty() }
+    invariant every row: Row {
+      if phrase.is_of(row) and place > 0 and players.is_prefix_of(villagers) {
+        plays_row(notes, row, step_ms)
+      }
     }
+
+    notes.append(timed(player, phrase, step_ms, blow_ms))
   }
 
   Breath { scene, way, blow_ms, still_ms, notes }
@@ -69,29 +113,36 @@ pub fn compose(row: Row, scale: Scale, sleep: Sleep) -> Dance {
   claim result.scale == scale and result.breaths.size >= 2
   claim ending.ends_at_home(result.breaths[result.breaths.size - 1], scale)
   claim never_slows(result.breaths)
+  claim every breath in result.breaths { carries_row(breath, row) }
 
   phrase = phrases.of(row)
   var sleeper = Giant(sleep), players = List<Player>()
   var breaths: List<Breath> = [snoring(:inward), snoring(:outward), snoring(:inward)]
-  for newcomer in villagers {
+  for round, newcomer in villagers {
+    invariant players == villagers[..round]
+    invariant every done in breaths { carries_row(done, row) }
     invariant never_slows(breaths)
     invariant every done in breaths { keeps_pace(done, sleeper.step_ms()) }
 
     if sleeper.is_waking() { break }
     players.push(newcomer)
     for way in Way.all {
+      invariant every done in breaths { carries_row(done, row) }
       invariant never_slows(breaths)
       invariant every done in breaths { keeps_pace(done, sleeper.step_ms()) }
 
       var breath = danced(phrase, players, :round(newcomer, sleeper.step_ms()), way)
+      prove carries_row(breath, row)
       sleeper.hear(giant.racket(breath))
       if way is :inward and sleeper.is_snoring() { breath.notes.push(snore(breath.blow_ms / 3)) }
+      prove carries_row(breath, row)
       breaths.push(breath)
     }
   }
 
   sleeper.startle()
   for number, beats in pants {
+    invariant every done in breaths { carries_row(done, row) }
     invariant every done in breaths { keeps_pace(done, sleeper.step_ms()) }
 
     way: Way = if number % 2 == 0 { :outward } else { :inward }

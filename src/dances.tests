@@ -86,3 +86,11 @@ test "the quietest row still sets the deepest sleeper racing" {
   dance = compose(rows.parse("1" + ".".repeat(each(26, 29, 31))), :barley, :deep)
   expect dance.breaths.first_where(breath => breath.scene is :panting(_))?.scene == :panting(120)
 }
+
+test "the noisiest rows stay well clear of the shortest step" {
+  sign = each("1", "-")
+  row = rows.parse("1" + sign.repeat(each(0..32)))
+  paces =
+    compose(row, :barley, each(Sleep.all)).breaths.filter_map(breath => breath.scene.step_ms())
+  expect paces.all(step_ms => step_ms >= 3 * shortest_step_ms)
+}

@@ -28,6 +28,15 @@ fn tune(phrase: Phrase, player: Player, pipe_for: fn(RowPipe) -> Pipe) -> List<N
 }
 
 pub fn of(player: Player, phrase: Phrase) -> List<Note> {
+  claim every note in result { note.player == player }
+  claim if player is :piper {
+    result.size == phrase.tones.size and every at, tone in phrase.tones {
+      result[at].pipe == tone.pipe
+        and 0 <= result[at].from - 100 * tone.from <= 14
+        and 1 <= 100 * tone.until - result[at].until <= 25
+    }
+  }
+
   beat = phrase.meter.steps_per_beat
   var notes = List<Note>()
   match player {

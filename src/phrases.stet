@@ -46,7 +46,7 @@ spec fn holds(row: Row, pipe: Int, from: Int, until: Int, steps: Int) -> Bool {
 }
 
 // Whether these are just the tones that the row asks for in its first `steps`, each once.
-pub spec fn follows(tones: [Tone], row: Row, steps: Int) -> Bool {
+spec fn follows(tones: [Tone], row: Row, steps: Int) -> Bool {
   every tone in tones { holds(row, tone.pipe, tone.from, tone.until, steps) }
     and every at in 0..steps {
       if step_at(row, at) is :open(_) {
@@ -58,11 +58,18 @@ pub spec fn follows(tones: [Tone], row: Row, steps: Int) -> Bool {
     }
 }
 
+pub spec fn Phrase.is_of(self, row: Row) -> Bool {
+  @steps == steps_in(row) and follows(@tones, row, @steps)
+}
+
+pub spec fn Phrase.has_room_for_tones(self) -> Bool {
+  every tone in @tones { 0 <= tone.from < tone.until <= @steps }
+}
+
 // A row that doesn't divide into twos or threes holds its last step a little longer, and one
 // that's too short for a breath is repeated.
 pub fn of(row: Row) -> Phrase {
-  claim result.steps == steps_in(row)
-  claim follows(result.tones, row, result.steps)
+  claim result.is_of(row)
 
   var whole_beats = copy row[..]
   if row.size % 2 != 0 and row.size % 3 != 0 { whole_beats.push(:hold) }

@@ -1,0 +1,54 @@
+// What every dance has to be like, in the terms that the claims of dances.stet use.
+import ./phrases { asks_for, step_at, steps_in }
+import ./rows { Row }
+import ./score { Breath, Note }
+
+// The lilt may make a pipe late, by up to a seventh of a step.
+pub spec fn opens_on(note: Note, step: Int, step_ms: Int) -> Bool {
+  0 <= 7 * (note.from - step * step_ms) <= step_ms
+}
+
+// A pipe is covered before the next step, by up to a third of one.
+pub spec fn closes_before(note: Note, step: Int, step_ms: Int) -> Bool {
+  0 < 3 * (step * step_ms - note.until) <= step_ms
+}
+
+pub spec fn was_typed(note: Note, row: Row, step_ms: Int) -> Bool {
+  any from in 0..steps_in(row) {
+    any until in 0..=steps_in(row) {
+      asks_for(row, note.pipe, from, until)
+        and opens_on(note, from, step_ms)
+        and closes_before(note, until, step_ms)
+    }
+  }
+}
+
+pub spec fn piper_plays_singly(notes: [Note]) -> Bool {
+  every later in 0..notes.size {
+    every earlier in 0..later {
+      if notes[earlier].player is :piper and notes[later].player is :piper {
+        notes[earlier].until <= notes[later].from
+      }
+    }
+  }
+}
+
+// The piper plays nothing but the row, leaves none of it out, and has one pipe open at a time.
+pub spec fn plays_row(notes: [Note], row: Row, step_ms: Int) -> Bool {
+  every note in notes {
+    if note.player is :piper { was_typed(note, row, step_ms) }
+  }
+    and every step in 0..steps_in(row) {
+      if step_at(row, step) is :open(_) {
+        any note in notes { note.player is :piper and opens_on(note, step, step_ms) }
+      }
+    }
+    and piper_plays_singly(notes)
+}
+
+pub spec fn carries_row(breath: Breath, row: Row) -> Bool {
+  :round(_, step_ms) = breath.scene else return true
+  breath.length_ms() == steps_in(row) * step_ms
+    and 3 * breath.still_ms <= step_ms
+    and plays_row(breath.notes, row, step_ms)
+}
