@@ -52,3 +52,18 @@ pub spec fn carries_row(breath: Breath, row: Row) -> Bool {
     and 3 * breath.still_ms <= step_ms
     and plays_row(breath.notes, row, step_ms)
 }
+
+// Whether a breath with this pace and length may come after this one.
+pub spec fn keeps_pace(breath: Breath, next_step_ms: Int, next_length_ms: Int) -> Bool {
+  step_ms = breath.scene.step_ms() else return true
+  next_step_ms <= step_ms and next_length_ms <= breath.length_ms()
+}
+
+// In the rounds and the panting, no breath is slower or longer than an earlier one.
+pub spec fn never_slows(breaths: [Breath]) -> Bool {
+  every at, later in breaths {
+    if later.scene.step_ms() is some(step_ms) {
+      every earlier in 0..at { keeps_pace(breaths[earlier], step_ms, later.length_ms()) }
+    }
+  }
+}

@@ -1,5 +1,5 @@
 // Turns a row into a whole dance.
-import ./dance_rules { carries_row, plays_row, opens_on, closes_before, was_typed }
+import ./dance_rules as rules
 import ./ending
 import ./giant { Giant, Sleep }
 import ./parts
@@ -42,8 +42,8 @@ spec fn sounds(notes: [Note], tones: [Tone], step_ms: Int) -> Bool {
   notes.size == tones.size and every at in 0..tones.size {
     notes[at].player is :piper
       and notes[at].pipe == tones[at].pipe
-      and opens_on(notes[at], tones[at].from, step_ms)
-      and closes_before(notes[at], tones[at].until, step_ms)
+      and rules.opens_on(notes[at], tones[at].from, step_ms)
+      and rules.closes_before(notes[at], tones[at].until, step_ms)
   }
 }
 
@@ -53,7 +53,7 @@ fn danced(phrase: Phrase, players: [Player], scene: Scene, way: Way) -> Breath {
   claim scene.step_ms() is some(pace) and result.blow_ms + result.still_ms == phrase.steps * pace
   claim every row: Row {
     if phrase.is_of(row) and players.size > 0 and players.is_prefix_of(villagers) {
-      carries_row(result, row)
+      rules.carries_row(result, row)
     }
   }
 
@@ -65,7 +65,7 @@ fn danced(phrase: Phrase, players: [Player], scene: Scene, way: Way) -> Breath {
     invariant if place == 0 { notes.is_empty() }
     invariant every row: Row {
       if phrase.is_of(row) and place > 0 and players.is_prefix_of(villagers) {
-        plays_row(notes, row, step_ms)
+        rules.plays_row(notes, row, step_ms)
       }
     }
 
@@ -93,57 +93,52 @@ fn snoring(way: Way) -> Breath {
   Breath { scene: :snoring, way, blow_ms, still_ms: 450, notes }
 }
 
-spec fn never_slows(breaths: [Breath]) -> Bool {
-  every later in 0..breaths.size {
-    every earlier in 0..later { keeps_pace(breaths[earlier], breaths[later].scene.step_ms()) }
-  }
-}
-
-spec fn keeps_pace(breath: Breath, next_ms: Int?) -> Bool {
-  if breath.scene.step_ms() is some(step_ms) and next_ms is some(next) {
-    next <= step_ms
-  } else {
-    true
-  }
-}
-
 // A round is one breath out and one breath in. Rounds go on until he can bear no more, or until
 // the whole village has joined, which nobody could sleep through.
 pub fn compose(row: Row, scale: Scale, sleep: Sleep) -> Dance {
   claim result.scale == scale and result.breaths.size >= 2
   claim ending.ends_at_home(result.breaths[result.breaths.size - 1], scale)
-  claim never_slows(result.breaths)
-  claim every breath in result.breaths { carries_row(breath, row) }
+  claim rules.never_slows(result.breaths)
+  claim every breath in result.breaths { rules.carries_row(breath, row) }
 
   phrase = phrases.of(row)
   var sleeper = Giant(sleep), players = List<Player>()
   var breaths: List<Breath> = [snoring(:inward), snoring(:outward), snoring(:inward)]
   for round, newcomer in villagers {
     invariant players == villagers[..round]
-    invariant every done in breaths { carries_row(done, row) }
-    invariant never_slows(breaths)
-    invariant every done in breaths { keeps_pace(done, sleeper.step_ms()) }
+    invariant every done in breaths { rules.carries_row(done, row) }
+    invariant rules.never_slows(breaths)
+    invariant every done in breaths {
+      rules.keeps_pace(done, sleeper.step_ms(), phrase.steps * sleeper.step_ms())
+    }
 
     if sleeper.is_waking() { break }
     players.push(newcomer)
     for way in Way.all {
-      invariant every done in breaths { carries_row(done, row) }
-      invariant never_slows(breaths)
-      invariant every done in breaths { keeps_pace(done, sleeper.step_ms()) }
+      invariant every done in breaths { rules.carries_row(done, row) }
+      invariant rules.never_slows(breaths)
+      invariant every done in breaths {
+        rules.keeps_pace(done, sleeper.step_ms(), phrase.steps * sleeper.step_ms())
+      }
 
       var breath = danced(phrase, players, :round(newcomer, sleeper.step_ms()), way)
-      prove carries_row(breath, row)
+      prove rules.carries_row(breath, row)
       sleeper.hear(giant.racket(breath))
       if way is :inward and sleeper.is_snoring() { breath.notes.push(snore(breath.blow_ms / 3)) }
-      prove carries_row(breath, row)
+      prove rules.carries_row(breath, row)
       breaths.push(breath)
     }
   }
 
   sleeper.startle()
   for number, beats in pants {
-    invariant every done in breaths { carries_row(done, row) }
-    invariant every done in breaths { keeps_pace(done, sleeper.step_ms()) }
+    invariant every done in breaths { rules.carries_row(done, row) }
+    invariant every done in breaths {
+      steps = (pants.get(number) else 1) * phrase.meter.steps_per_beat
+      rules.keeps_pace(done, sleeper.step_ms(), steps * sleeper.step_ms())
+    }
+
+    invariant rules.never_slows(breaths)
 
     way: Way = if number % 2 == 0 { :outward } else { :inward }
     breath = danced(phrase.opening(beats), players, :panting(sleeper.step_ms()), way)
