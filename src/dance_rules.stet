@@ -2,6 +2,8 @@
 import ./phrases { asks_for, step_at, steps_in }
 import ./rows { Row }
 import ./score { Breath, Note }
+import ./tuning { Way }
+import ./village { Player, villagers }
 
 // The lilt may make a pipe late, by up to a seventh of a step.
 pub spec fn opens_on(note: Note, step: Int, step_ms: Int) -> Bool {
@@ -66,4 +68,51 @@ pub spec fn never_slows(breaths: [Breath]) -> Bool {
       every earlier in 0..at { keeps_pace(breaths[earlier], step_ms, later.length_ms()) }
     }
   }
+}
+
+// Each of these players opens a pipe, and no other villager does.
+pub spec fn has_players(notes: [Note], players: [Player]) -> Bool {
+  every note in notes { note.player is :snore or players.has(note.player) }
+    and every player in players {
+      any note in notes { note.player == player and note.from < note.until }
+    }
+}
+
+// Rounds count from 0, and each has one more player than the last.
+pub spec fn is_round(breath: Breath, round: Int, way: Way) -> Bool {
+  0 <= round < villagers.size
+    and (breath.scene is :round(newcomer, _) and newcomer == villagers[round])
+    and breath.way == way
+    and has_players(breath.notes, villagers[..round + 1])
+}
+
+// After three snores come this many rounds, each a call and then its answer.
+pub spec fn begins_with_rounds(breaths: [Breath], rounds: Int) -> Bool {
+  0 <= rounds
+    and breaths.size >= 3 + 2 * rounds
+    and every at in 0..3 { breaths[at].scene is :snoring }
+    and every at in 3..3 + 2 * rounds {
+      is_round(breaths[at], (at - 3) / 2, if at % 2 == 1 { :outward } else { :inward })
+    }
+}
+
+// The first round's step is 270 ms, so this is at least twice its pace.
+pub spec fn is_racing(breath: Breath) -> Bool {
+  breath.scene is :panting(step_ms) and 2 * step_ms <= 270 and breath.length_ms() <= 6 * step_ms
+}
+
+spec fn is_held(breath: Breath) -> Bool {
+  breath.scene is :gasp and breath.way is :inward and breath.still_ms >= 3000
+}
+
+// He pants from the end of the rounds until the held breath, which is his last but one.
+pub spec fn runs_its_course(breaths: [Breath], rounds: Int) -> Bool {
+  held = breaths.size - 2
+  1 <= rounds
+    and 3 + 2 * rounds < held
+    and begins_with_rounds(breaths, rounds)
+    and breaths[3].scene is :round(:piper, 270)
+    and every at in 3 + 2 * rounds..held { is_racing(breaths[at]) }
+    and is_held(breaths[held])
+    and every at, breath in breaths { at == held or breath.still_ms <= 750 }
 }

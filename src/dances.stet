@@ -19,14 +19,14 @@ const shortest_step_ms = 20
 fn timed(player: Player, phrase: Phrase, step_ms: Size, blow_ms: Int) -> List<Note> {
   require step_ms >= shortest_step_ms
   proved require blow_ms == phrase.steps * step_ms - step_ms / 3
-  claim every note in result { note.player == player }
-  claim if player is :piper and phrase.has_room_for_tones() {
-    sounds(result, phrase.tones, step_ms)
-  }
+  claim every note in result { note.player == player and note.from < note.until }
+  claim if phrase.is_whole() and villagers.has(player) { result.size > 0 }
+  claim if player is :piper and phrase.is_whole() { sounds(result, phrase.tones, step_ms) }
 
   var notes = List<Note>()
   for at, note in parts.of(player, phrase) {
-    invariant if player is :piper and phrase.has_room_for_tones() {
+    invariant if phrase.is_whole() and villagers.has(player) and at > 0 { notes.size > 0 }
+    invariant if player is :piper and phrase.is_whole() {
       sounds(notes, phrase.tones[..at], step_ms)
     }
 
@@ -49,7 +49,12 @@ spec fn sounds(notes: [Note], tones: [Tone], step_ms: Int) -> Bool {
 
 // The breath turns within the last step, so that the dancers keep their beat.
 fn danced(phrase: Phrase, players: [Player], scene: Scene, way: Way) -> Breath {
-  claim result.scene == scene
+  claim result.scene == scene and result.way == way
+  claim scene.step_ms() is some(pace) and 3 * result.still_ms <= pace
+  claim if phrase.is_whole() and players.is_prefix_of(villagers) {
+    rules.has_players(result.notes, players)
+  }
+
   claim scene.step_ms() is some(pace) and result.blow_ms + result.still_ms == phrase.steps * pace
   claim every row: Row {
     if phrase.is_of(row) and players.size > 0 and players.is_prefix_of(villagers) {
@@ -62,6 +67,10 @@ fn danced(phrase: Phrase, players: [Player], scene: Scene, way: Way) -> Breath {
   blow_ms = phrase.steps * step_ms - still_ms
   var notes = List<Note>()
   for place, player in players {
+    invariant if phrase.is_whole() and players.is_prefix_of(villagers) {
+      rules.has_players(notes, players[..place])
+    }
+
     invariant if place == 0 { notes.is_empty() }
     invariant every row: Row {
       if phrase.is_of(row) and place > 0 and players.is_prefix_of(villagers) {
@@ -99,6 +108,7 @@ pub fn compose(row: Row, scale: Scale, sleep: Sleep) -> Dance {
   claim result.scale == scale and result.breaths.size >= 2
   claim ending.ends_at_home(result.breaths[result.breaths.size - 1], scale)
   claim rules.never_slows(result.breaths)
+  claim any rounds in 1..=9 { rules.runs_its_course(result.breaths, rounds) }
   claim every breath in result.breaths { rules.carries_row(breath, row) }
 
   phrase = phrases.of(row)
@@ -106,6 +116,14 @@ pub fn compose(row: Row, scale: Scale, sleep: Sleep) -> Dance {
   var breaths: List<Breath> = [snoring(:inward), snoring(:outward), snoring(:inward)]
   for round, newcomer in villagers {
     invariant players == villagers[..round]
+    invariant breaths.size == 3 + 2 * round and rules.begins_with_rounds(breaths, round)
+    invariant if round == 0 {
+      sleeper == Giant(sleep)
+    } else {
+      breaths[3].scene is :round(:piper, 270)
+    }
+
+    invariant every done in breaths { done.still_ms <= 750 }
     invariant every done in breaths { rules.carries_row(done, row) }
     invariant rules.never_slows(breaths)
     invariant every done in breaths {
@@ -114,7 +132,19 @@ pub fn compose(row: Row, scale: Scale, sleep: Sleep) -> Dance {
 
     if sleeper.is_waking() { break }
     players.push(newcomer)
-    for way in Way.all {
+    for turn, way in Way.all {
+      invariant breaths.size == 3 + 2 * round + turn and rules.begins_with_rounds(breaths, round)
+      invariant every at in 0..turn {
+        rules.is_round(breaths[3 + 2 * round + at], round, Way.all[at])
+      }
+
+      invariant if breaths.size == 3 {
+        sleeper == Giant(sleep)
+      } else {
+        breaths[3].scene is :round(:piper, 270)
+      }
+
+      invariant every done in breaths { done.still_ms <= 750 }
       invariant every done in breaths { rules.carries_row(done, row) }
       invariant rules.never_slows(breaths)
       invariant every done in breaths {
@@ -126,12 +156,19 @@ pub fn compose(row: Row, scale: Scale, sleep: Sleep) -> Dance {
       sleeper.hear(giant.racket(breath))
       if way is :inward and sleeper.is_snoring() { breath.notes.push(snore(breath.blow_ms / 3)) }
       prove rules.carries_row(breath, row)
+      prove rules.is_round(breath, round, way)
       breaths.push(breath)
     }
   }
 
   sleeper.startle()
   for number, beats in pants {
+    invariant breaths.size == 3 + 2 * players.size + number
+      and rules.begins_with_rounds(breaths, players.size)
+    invariant breaths[3].scene is :round(:piper, 270)
+    invariant every done in breaths { done.still_ms <= 750 }
+    invariant sleeper.is_waking()
+    invariant every at in 3 + 2 * players.size..breaths.size { rules.is_racing(breaths[at]) }
     invariant every done in breaths { rules.carries_row(done, row) }
     invariant every done in breaths {
       steps = (pants.get(number) else 1) * phrase.meter.steps_per_beat
@@ -148,5 +185,6 @@ pub fn compose(row: Row, scale: Scale, sleep: Sleep) -> Dance {
 
   breaths.push(ending.gasp(players, scale))
   breaths.push(ending.sigh(scale))
+  prove rules.runs_its_course(breaths, players.size)
   Dance { scale, breaths }
 }

@@ -17,6 +17,9 @@ pub fn Giant.new(sleep: Sleep) -> Giant { Giant { sleep } }
 
 // The dancers take their pace from his breath. It has more than doubled when he can bear no more.
 pub fn Giant.step_ms(self) -> Int {
+  claim 0 <= result <= slowest_step_ms
+  claim if @is_waking() { 2 * result <= slowest_step_ms }
+
   4 * slowest_step_ms * @sleep.bears / (4 * @sleep.bears + 5 * @stir)
 }
 

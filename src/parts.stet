@@ -3,7 +3,7 @@ import ./phrases { Phrase }
 import ./rows { RowPipe }
 import ./score { Note }
 import ./tuning { Pipe, chord_pipes, fifth_pipe, root_pipe }
-import ./village { Player }
+import ./village { Player, villagers }
 
 // The miller shadows the tune with a nearby pipe of the chord.
 table harmony(pipe: RowPipe) -> Pipe {
@@ -29,6 +29,10 @@ fn tune(phrase: Phrase, player: Player, pipe_for: fn(RowPipe) -> Pipe) -> List<N
 
 pub fn of(player: Player, phrase: Phrase) -> List<Note> {
   claim every note in result { note.player == player }
+  claim if phrase.is_whole() and villagers.has(player) {
+    result.first() is some(first) and 0 <= first.from <= 400 and first.from + 35 <= first.until
+  }
+
   claim if player is :piper {
     result.size == phrase.tones.size and every at, tone in phrase.tones {
       result[at].pipe == tone.pipe

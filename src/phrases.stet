@@ -62,14 +62,19 @@ pub spec fn Phrase.is_of(self, row: Row) -> Bool {
   @steps == steps_in(row) and follows(@tones, row, @steps)
 }
 
-pub spec fn Phrase.has_room_for_tones(self) -> Bool {
-  every tone in @tones { 0 <= tone.from < tone.until <= @steps }
+// What the players rely on in a round's phrase, whichever row it's of.
+pub spec fn Phrase.is_whole(self) -> Bool {
+  @steps >= 8
+    and @tones.size > 0
+    and @tones[0].from == 0
+    and every tone in @tones { 0 <= tone.from < tone.until <= @steps }
 }
 
 // A row that doesn't divide into twos or threes holds its last step a little longer, and one
 // that's too short for a breath is repeated.
 pub fn of(row: Row) -> Phrase {
   claim result.is_of(row)
+  claim result.is_whole()
 
   var whole_beats = copy row[..]
   if row.size % 2 != 0 and row.size % 3 != 0 { whole_beats.push(:hold) }

@@ -30,6 +30,11 @@ pub const villagers: [Player; 9] = [
   :larks,
 ]
 
+// So nobody is left out of the last chord, and no newcomer is playing already.
+claim every player: Player {
+  villagers.count(villager => villager == player) == if player is :snore | :whistle { 0 } else { 1 }
+}
+
 pub fn Player.voice(self) -> Voice {
   match self {
     :piper => Voice { buzz_hertz: 3400.0, throat_hertz: 1300.0 }
