@@ -73,9 +73,37 @@ fn calm(breath: Breath, ms: Int) -> Fraction {
   if breath.scene is :sigh { ramp(ramp(ms, 0, breath.blow_ms), 360, 550) } else { 0 }
 }
 
+spec fn open_at(notes: [Note], ms: Int) -> Int { notes.count(note => note.from <= ms < note.until) }
+
+// How many pipes are open in each millisecond for which the wind blows.
+fn open_pipes(breath: Breath) -> List<Int> {
+  claim result.size == breath.blow_ms
+  claim every ms, pipes in result { pipes == open_at(breath.notes, ms) }
+
+  var open = List.filled(breath.blow_ms, 0)
+  for note in breath.notes {
+    for ms in note.from..min(note.until, breath.blow_ms) { open[ms] += 1 }
+  }
+
+  open
+}
+
+// The crowd that his chest feels, once this many milliseconds have gone by.
+spec fn felt(notes: [Note], elapsed: Int) -> Int {
+  claim result >= 0
+
+  if elapsed <= 0 { return 0 }
+  before = felt(notes, elapsed - 1)
+  before + (1000 * open_at(notes, elapsed - 1) - before) / lag_ms
+}
+
 // The air in each millisecond for which the wind blows.
 pub fn of(breath: Breath) -> List<Air> {
   claim result.size == breath.blow_ms
+  claim every ms, air in result { air.crowd == felt(breath.notes, ms + 1) }
+  claim every ms, air in result {
+    air.wind == wind(breath, ms) and air.calm == calm(breath, ms)
+  }
 
   // However many pipes are open, the last two fifths of the sigh are in tune.
   claim if breath.scene is :sigh {
@@ -84,16 +112,67 @@ pub fn of(breath: Breath) -> List<Air> {
     }
   }
 
-  var open = List.filled(breath.blow_ms, 0)
-  for note in breath.notes {
-    for ms in note.from..min(note.until, breath.blow_ms) { open[ms] += 1 }
-  }
-
   var airs = List<Air>(), crowd = 0
-  for ms, pipes in open {
+  for ms, pipes in open_pipes(breath) {
+    invariant crowd == felt(breath.notes, ms)
+
     crowd += (pipes * full - crowd) / lag_ms
     airs.push(Air { wind: wind(breath, ms), crowd, calm: calm(breath, ms) })
   }
 
   airs
+}
+
+// Two breaths are alike, except that `many` has always had at least as many pipes open as `few`.
+pub proof fn opening_more_never_helps(
+  few: Breath,
+  many: Breath,
+  note: Note,
+  ms: Size,
+  roomy: Air,
+  crowded: Air,
+) {
+  require few.scene == many.scene, few.blow_ms == many.blow_ms, ms < few.blow_ms
+  require every at in 0..=ms { open_at(few.notes, at) <= open_at(many.notes, at) }
+  require of(few) returns _, of(few)[ms] == roomy
+  require of(many) returns _, of(many)[ms] == crowded
+  claim crowded.pressure() <= roomy.pressure()
+  claim crowded.bend_cents(note) <= roomy.bend_cents(note)
+
+  more_pipes_are_felt(few.notes, many.notes, ms + 1)
+  more_pipes_never_help(roomy, crowded, note)
+}
+
+proof fn more_pipes_are_felt(few: [Note], many: [Note], elapsed: Int) {
+  require every at in 0..elapsed { open_at(few, at) <= open_at(many, at) }
+  claim felt(few, elapsed) <= felt(many, elapsed)
+
+  if elapsed > 0 { more_pipes_are_felt(few, many, elapsed - 1) }
+}
+
+// Eight pipes have been open for 120 ms. Only the sigh can lift them, after its first third.
+pub proof fn eight_pipes_sag(breath: Breath, note: Note, ms: Size) {
+  require 119 <= ms < breath.blow_ms, breath.scene is not :sigh or 3 * ms <= breath.blow_ms
+  require every at in ms - 119..=ms { open_at(breath.notes, at) >= 8 }
+  claim if of(breath) returns airs and airs[ms].bend_cents(note) returns bend {
+    bend <= note.player.detune - 30
+  }
+
+  eight_pipes_are_felt(breath.notes, ms - 119, 120)
+}
+
+// Every 40 ms, what he feels makes up at least half of the way that's left to eight pipes.
+proof fn eight_pipes_are_felt(notes: [Note], from: Int, held: Int) {
+  require from >= 0, 0 <= held <= 120
+  require every at in from..from + held { open_at(notes, at) >= 8 }
+  claim felt(notes, from + held) >= min(100 * held, min(2000 + 50 * held, 4000 + 25 * held))
+
+  if held > 0 { eight_pipes_are_felt(notes, from, held - 1) }
+}
+
+pub proof fn three_pipes_never_sag(breath: Breath, ms: Size) {
+  require ms < breath.blow_ms, every at in 0..=ms { open_at(breath.notes, at) <= 3 }
+  claim if of(breath) returns airs { airs[ms].sag_cents() == 0 }
+
+  prove every elapsed in 0..=ms + 1 { felt(breath.notes, elapsed) <= 3000 }
 }

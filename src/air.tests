@@ -19,6 +19,12 @@ test "the air sags under a chord, and recovers after it" {
   expect airs[500].sag_cents() == 0
 }
 
+test "a fourth pipe is the first to sag" {
+  pipes = each(1..=6)
+  notes = List.filled(pipes, Note { player: :reapers, pipe: 1, from: 0, until: 200 })
+  expect (of(breath_of(200, notes))[120].sag_cents() > 0) == (pipes >= 4)
+}
+
 test "the wind begins and ends with nothing, so no note clicks" {
   scene: Scene = each(:snoring, :panting(100), :gasp, :sigh)
   airs = of(Breath { ..breath_of(each(100, 9000), []), scene })
