@@ -1,5 +1,8 @@
+import ./dances
 import ./ending
+import ./giant { Sleep }
 import ./listening { cents_off, strength }
+import ./rows { Row }
 import ./village
 
 // The left channel, between two times.
@@ -49,6 +52,46 @@ test "a big chord pulls a held note flat and soft" {
   expect cents_off(alone, 440.5) == 0
   expect cents_off(crowded, 440.5) == -40
   expect strength(crowded, 430.4) < 0.8 * strength(alone, 440.5)
+}
+
+fn round_of(dance: Dance, newcomer: village.Player, way: tuning.Way) -> Breath {
+  dance.breaths.first_where(breath => {
+    breath.scene is :round(player, _) and player == newcomer and breath.way == way
+  }) else panic("the dance has no such round")
+}
+
+// Sets the two channels against each other so that the twin cancels out, since beating would blur
+// the piper's pitch.
+fn heard_without_twin(sound: [i16], from_ms: Int, until_ms: Int) -> List<F64> {
+  side = village.Player.twin.side
+  List.filled_by((until_ms - from_ms) * 48, frame => {
+    at = from_ms * 96 + 2 * frame
+    F64(sound[at]) * (1.0 + side).sqrt() - F64(sound[at + 1]) * (1.0 - side).sqrt()
+  })
+}
+
+test "in a real round, the reapers' stamp pulls the piper flat, and the piper recovers" {
+  // Pipe 5 is in none of the reapers' chords.
+  scale = each(Scale.all)
+  way = each(tuning.Way.all)
+  dance = dances.compose(rows.parse("5-------"), scale, :sound)
+  breath = round_of(dance, :reapers, way)
+  step_ms = breath.length_ms() / 8
+  sound = record(Dance { scale, breaths: [breath] })
+
+  // They stamp on the first step and the fifth.
+  between = heard_without_twin(sound, 3 * step_ms, 3 * step_ms + 100)
+  stamped = heard_without_twin(sound, 4 * step_ms + 140, 4 * step_ms + 240)
+  expect cents_off(between, scale.hertz(5, way)).abs() <= 4
+  expect -46 <= cents_off(stamped, scale.hertz(5, way)) <= -34
+}
+
+test "any row has a round whose air sags by 30 cents under the piper" (row: Row, sleep: Sleep) {
+  breath = round_of(dances.compose(row, :barley, sleep), :reapers, :outward)
+  airs = air.of(breath)
+  expect breath.notes.any(note => {
+    note.player == :piper and airs[note.from..note.until].any(now => now.bend_cents(note) <= -30)
+  })
 }
 
 test "the call is brighter than the answer" {
