@@ -52,8 +52,8 @@ Proved, for every run that finishes:
   nor detuning bends any pipe.
 
 Only tested:
-- The piper plays your row on both breaths of every round, each round adds a player, and the held
-  breath is by far the longest silence.
+- Once the drone has joined, in the second round, the held breath (3.4 s) is by far the longest
+  silence. Before that your rests are silent too, and can be longer: 8.3 s for `1` and 31 rests.
 - The reeds sound the pitches that they're given. The tests measure the two notes of a pipe, the
   beating, the sag and the pure last chord in the samples themselves.
 - The seeds, the story and the picture.

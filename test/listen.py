@@ -2,6 +2,7 @@
 """Runs the longest, the busiest and the shortest rows, and reads the files as other programs do."""
 import array
 import cmath
+import itertools
 import math
 import os
 import re
@@ -16,6 +17,12 @@ def strength(sound, hertz):
     return abs(sum(
         sample * (1 - math.cos(math.tau * at / len(sound))) * cmath.exp(-1j * math.tau * hertz * at / RATE)
         for at, sample in enumerate(sound)))
+
+
+def silences(sound):
+    """How long each silence lasts, with the longest first."""
+    runs = itertools.groupby(sound, bool)
+    return sorted((len(list(run)) for sounding, run in runs if not sounding), reverse=True)
 
 
 def check(row, scale, sleep, home_hertz):
@@ -38,6 +45,11 @@ def check(row, scale, sleep, home_hertz):
     sigh = told("He sighs")
     assert not any(samples[2 * (sigh - 2 * RATE):2 * sigh])
     assert not any(samples[-RATE:])
+
+    # The piper's rests may be longer while he plays alone. The story's times are rounded down.
+    held, next_longest, *_ = silences(left[told("Enter the drone") + RATE:])
+    assert round(held / RATE, 2) == 3.41  # The sigh's wind takes 10 ms to begin.
+    assert held > 4 * next_longest
 
     # The last chord's home note is within 5 cents of true.
     chord = left[-4 * RATE:-7 * RATE // 2]
