@@ -40,6 +40,7 @@ fn play(edit mix: [F64], note: Note, hertz: F64, edit tongue: Reed, airs: [Air])
 // The sound of the part of a breath in which the wind blows, at no particular level.
 fn blown(breath: Breath, scale: Scale, seed: Int) -> List<i32> {
   claim result.size == breath.blow_ms * samples_per_ms
+  claim play.calls.size == breath.notes.size
 
   airs = air.of(breath)
   var mix = List.filled(breath.blow_ms * samples_per_ms, 0.0)

@@ -54,6 +54,39 @@ test "a big chord pulls a held note flat and soft" {
   expect strength(crowded, 430.4) < 0.8 * strength(alone, 440.5)
 }
 
+test "each villager sounds in their own octave, and shares the air" {
+  player = each(village.villagers)
+  way = each(tuning.Way.all)
+
+  // On both breaths the villager's pipe is an A, and the chord is above it.
+  (pipe, above): (tuning.Pipe, tuning.Pipe) = if way is :outward { (4, 8) } else { (3, 1) }
+  chord = List.filled(7, Note { player: :larks, pipe: above, from: 400, until: 1000 })
+  notes = chord + [Note { player, pipe, from: 0, until: 1000 }]
+  breath = Breath { ..breath_of(way, notes), blow_ms: 1000 }
+  sound = record(Dance { scale: :barley, breaths: [breath] })
+
+  hertz = 440.5.ldexp(player.octave) * (F64(player.detune) / 1200.0).exp2()
+  alone = heard(sound, 150, 350)
+  crowded = heard(sound, 650, 850)
+  expect strength(alone, hertz) > 500.0
+  expect strength(alone, hertz / 2.0) < strength(alone, hertz) / 10.0
+  expect cents_off(alone, hertz) == 0
+  expect cents_off(crowded, hertz) == -40
+
+  // The pressure falls to 0.77, but the threshers' hiss blurs a measurement by a few hundredths.
+  softer = if player is :threshers { 0.85 } else { 0.8 }
+  expect strength(crowded, hertz * (-40.0 / 1200.0).exp2()) < softer * strength(alone, hertz)
+}
+
+test "even the last note of a crowded round reaches the sound" {
+  breath = round_of(dances.compose(rows.parse("1346-54."), :barley, :deep), :larks, :outward)
+
+  // Another pipe draws the same air, so only its own sound can differ.
+  var other = copy breath
+  other.notes[other.notes.size - 1].pipe = 1
+  expect blown(breath, :barley, seed: 0) != blown(other, :barley, seed: 0)
+}
+
 fn round_of(dance: Dance, newcomer: village.Player, way: tuning.Way) -> Breath {
   dance.breaths.first_where(breath => {
     breath.scene is :round(player, _) and player == newcomer and breath.way == way
