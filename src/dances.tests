@@ -44,6 +44,36 @@ test "his breaths get shorter, until the dance is racing" (row: Row, sleep: Slee
   expect 2 * paces[paces.size - 1] <= paces[0]
 }
 
+test "the dancers pant through the row's first two beats, and then its first" (
+  row: Row,
+  sleep: Sleep,
+) {
+  dance = compose(row, :barley, sleep)
+  rounds = rounds_of(dance)
+  dancers = players_in(rounds[rounds.size - 1])
+  period = if row.size % 2 == 0 or row.size % 3 == 0 { row.size } else { row.size + 1 }
+  beat = if period % 3 == 0 { 3 } else { 2 }
+
+  var beats = List<Int>()
+  for breath in dance.breaths {
+    :panting(step_ms) = breath.scene else continue
+    steps = breath.length_ms() / step_ms
+    beats.push(steps / beat)
+
+    typed = List.filled_by(steps, at => (at, row.get(at % period) else Step.hold))
+    played = breath.notes.filter(note => note.player == :piper)
+    expect played.map(note => (note.from / step_ms, Step.open(note.pipe)))
+      == typed.filter(((_, step)) => step is :open(_))
+
+    // The children come in a beat late.
+    idle = dancers.difference(players_in(breath))
+    expect idle.all(player => player == :children and steps == beat)
+  }
+
+  beats.dedup()
+  expect beats == [2, 1]
+}
+
 fn round_count(row: Str, sleep: Sleep) -> Int {
   rounds_of(compose(rows.parse(row), :barley, sleep)).size / 2
 }
@@ -87,10 +117,10 @@ test "the quietest row still sets the deepest sleeper racing" {
   expect dance.breaths.first_where(breath => breath.scene is :panting(_))?.scene == :panting(120)
 }
 
-test "the noisiest rows stay well clear of the shortest step" {
+test "the noisiest rows get five rounds, and stay well clear of the shortest step" {
   sign = each("1", "-")
-  row = rows.parse("1" + sign.repeat(each(0..32)))
-  paces =
-    compose(row, :barley, each(Sleep.all)).breaths.filter_map(breath => breath.scene.step_ms())
+  dance = compose(rows.parse("1" + sign.repeat(each(0..32))), :barley, each(Sleep.all))
+  expect rounds_of(dance).size >= 2 * 5
+  paces = dance.breaths.filter_map(breath => breath.scene.step_ms())
   expect paces.all(step_ms => step_ms >= 3 * shortest_step_ms)
 }
