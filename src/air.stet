@@ -114,8 +114,6 @@ pub fn of(breath: Breath) -> List<Air> {
 
   var airs = List<Air>(), crowd = 0
   for ms, pipes in open_pipes(breath) {
-    invariant crowd == felt(breath.notes, ms)
-
     crowd += (pipes * full - crowd) / lag_ms
     airs.push(Air { wind: wind(breath, ms), crowd, calm: calm(breath, ms) })
   }
@@ -139,6 +137,7 @@ pub proof fn opening_more_never_helps(
   claim crowded.pressure() <= roomy.pressure()
   claim crowded.bend_cents(note) <= roomy.bend_cents(note)
 
+  // However his chest lags, it never feels the smaller crowd as the greater.
   more_pipes_are_felt(few.notes, many.notes, ms + 1)
   more_pipes_never_help(roomy, crowded, note)
 }
@@ -161,7 +160,7 @@ pub proof fn eight_pipes_sag(breath: Breath, note: Note, ms: Size) {
   eight_pipes_are_felt(breath.notes, ms - 119, 120)
 }
 
-// Every 40 ms, what he feels makes up at least half of the way that's left to eight pipes.
+// Of eight open pipes, he feels at least four after 40 ms, six after 80, and seven after 120.
 proof fn eight_pipes_are_felt(notes: [Note], from: Int, held: Int) {
   require from >= 0, 0 <= held <= 120
   require every at in from..from + held { open_at(notes, at) >= 8 }

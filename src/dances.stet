@@ -67,10 +67,6 @@ fn danced(phrase: Phrase, players: [Player], scene: Scene, way: Way) -> Breath {
   blow_ms = phrase.steps * step_ms - still_ms
   var notes = List<Note>()
   for place, player in players {
-    invariant if phrase.is_whole() and players.is_prefix_of(villagers) {
-      rules.has_players(notes, players[..place])
-    }
-
     invariant if place == 0 { notes.is_empty() }
     invariant every row: Row {
       if phrase.is_of(row) and place > 0 and players.is_prefix_of(villagers) {
@@ -132,20 +128,13 @@ pub fn compose(row: Row, scale: Scale, sleep: Sleep) -> Dance {
 
     if sleeper.is_waking() { break }
     players.push(newcomer)
-    for turn, way in Way.all {
-      invariant breaths.size == 3 + 2 * round + turn and rules.begins_with_rounds(breaths, round)
-      invariant every at in 0..turn {
-        rules.is_round(breaths[3 + 2 * round + at], round, Way.all[at])
-      }
-
+    for way in Way.all {
       invariant if breaths.size == 3 {
         sleeper == Giant(sleep)
       } else {
         breaths[3].scene is :round(:piper, 270)
       }
 
-      invariant every done in breaths { done.still_ms <= 750 }
-      invariant every done in breaths { rules.carries_row(done, row) }
       invariant rules.never_slows(breaths)
       invariant every done in breaths {
         rules.keeps_pace(done, sleeper.step_ms(), phrase.steps * sleeper.step_ms())

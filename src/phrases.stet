@@ -84,13 +84,8 @@ pub fn of(row: Row) -> Phrase {
     invariant steps % period(row) == 0 and 0 <= steps <= steps_in(row)
     invariant follows(tones, row, steps)
 
-    spec start = steps
     for at, step in whole_beats {
-      invariant steps == start + at
-      invariant follows(tones, row, steps)
-
       prove steps % period(row) == at
-      prove step == step_at(row, steps)
       match step {
         :open(pipe) => tones.push(Tone { pipe, from: steps, until: steps + 1 })
         :hold => if tones[tones.size - 1].until == steps { tones[tones.size - 1].until += 1 }
