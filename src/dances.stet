@@ -38,6 +38,7 @@ fn timed(player: Player, phrase: Phrase, step_ms: Size, blow_ms: Int) -> List<No
   notes
 }
 
+// Whether these are the piper's notes for these tones, one for one and in time.
 spec fn sounds(notes: [Note], tones: [Tone], step_ms: Int) -> Bool {
   notes.size == tones.size and every at in 0..tones.size {
     notes[at].player is :piper
@@ -50,12 +51,12 @@ spec fn sounds(notes: [Note], tones: [Tone], step_ms: Int) -> Bool {
 // The breath turns within the last step, so that the dancers keep their beat.
 fn danced(phrase: Phrase, players: [Player], scene: Scene, way: Way) -> Breath {
   claim result.scene == scene and result.way == way
+  claim scene.step_ms() is some(pace) and result.blow_ms + result.still_ms == phrase.steps * pace
   claim scene.step_ms() is some(pace) and 3 * result.still_ms <= pace
   claim if phrase.is_whole() and players.is_prefix_of(villagers) {
     rules.has_players(result.notes, players)
   }
 
-  claim scene.step_ms() is some(pace) and result.blow_ms + result.still_ms == phrase.steps * pace
   claim every row: Row {
     if phrase.is_of(row) and players.size > 0 and players.is_prefix_of(villagers) {
       rules.carries_row(result, row)
@@ -98,6 +99,21 @@ fn snoring(way: Way) -> Breath {
   Breath { scene: :snoring, way, blow_ms, still_ms: 450, notes }
 }
 
+// The breaths so far keep the rules, and one with this pace and this many steps may come next.
+spec fn can_go_on(breaths: [Breath], row: Row, step_ms: Int, steps: Int) -> Bool {
+  starts_slow = if breaths.size > 3 {
+    breaths[3].scene is :round(:piper, 270)
+  } else {
+    step_ms == 270
+  }
+
+  starts_slow
+    and rules.never_slows(breaths)
+    and every done in breaths { done.still_ms <= 750 }
+    and every done in breaths { rules.carries_row(done, row) }
+    and every done in breaths { rules.keeps_pace(done, step_ms, steps * step_ms) }
+}
+
 // A round is one breath out and one breath in. Rounds go on until he can bear no more, or until
 // the whole village has joined, which nobody could sleep through.
 pub fn compose(row: Row, scale: Scale, sleep: Sleep) -> Dance {
@@ -113,32 +129,12 @@ pub fn compose(row: Row, scale: Scale, sleep: Sleep) -> Dance {
   for round, newcomer in villagers {
     invariant players == villagers[..round]
     invariant breaths.size == 3 + 2 * round and rules.begins_with_rounds(breaths, round)
-    invariant if round == 0 {
-      sleeper == Giant(sleep)
-    } else {
-      breaths[3].scene is :round(:piper, 270)
-    }
-
-    invariant every done in breaths { done.still_ms <= 750 }
-    invariant every done in breaths { rules.carries_row(done, row) }
-    invariant rules.never_slows(breaths)
-    invariant every done in breaths {
-      rules.keeps_pace(done, sleeper.step_ms(), phrase.steps * sleeper.step_ms())
-    }
+    invariant can_go_on(breaths, row, sleeper.step_ms(), phrase.steps)
 
     if sleeper.is_waking() { break }
     players.push(newcomer)
     for way in Way.all {
-      invariant if breaths.size == 3 {
-        sleeper == Giant(sleep)
-      } else {
-        breaths[3].scene is :round(:piper, 270)
-      }
-
-      invariant rules.never_slows(breaths)
-      invariant every done in breaths {
-        rules.keeps_pace(done, sleeper.step_ms(), phrase.steps * sleeper.step_ms())
-      }
+      invariant can_go_on(breaths, row, sleeper.step_ms(), phrase.steps)
 
       var breath = danced(phrase, players, :round(newcomer, sleeper.step_ms()), way)
       prove rules.carries_row(breath, row)
@@ -151,20 +147,13 @@ pub fn compose(row: Row, scale: Scale, sleep: Sleep) -> Dance {
   }
 
   sleeper.startle()
+  spec first_pant = 3 + 2 * players.size
+  spec beat = phrase.meter.steps_per_beat
   for number, beats in pants {
-    invariant breaths.size == 3 + 2 * players.size + number
-      and rules.begins_with_rounds(breaths, players.size)
-    invariant breaths[3].scene is :round(:piper, 270)
-    invariant every done in breaths { done.still_ms <= 750 }
-    invariant sleeper.is_waking()
-    invariant every at in 3 + 2 * players.size..breaths.size { rules.is_racing(breaths[at]) }
-    invariant every done in breaths { rules.carries_row(done, row) }
-    invariant every done in breaths {
-      steps = (pants.get(number) else 1) * phrase.meter.steps_per_beat
-      rules.keeps_pace(done, sleeper.step_ms(), steps * sleeper.step_ms())
-    }
-
-    invariant rules.never_slows(breaths)
+    invariant sleeper.is_waking() and breaths.size == first_pant + number
+    invariant rules.begins_with_rounds(breaths, players.size)
+    invariant every at in first_pant..breaths.size { rules.is_racing(breaths[at]) }
+    invariant can_go_on(breaths, row, sleeper.step_ms(), (pants.get(number) else 1) * beat)
 
     way: Way = if number % 2 == 0 { :outward } else { :inward }
     breath = danced(phrase.opening(beats), players, :panting(sleeper.step_ms()), way)

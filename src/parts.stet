@@ -29,6 +29,8 @@ fn tune(phrase: Phrase, player: Player, pipe_for: fn(RowPipe) -> Pipe) -> List<N
 
 pub fn of(player: Player, phrase: Phrase) -> List<Note> {
   claim every note in result { note.player == player }
+
+  // Every villager has a note that's early and long enough to be played at any pace.
   claim if phrase.is_whole() and villagers.has(player) {
     result.first() is some(first) and 0 <= first.from <= 400 and first.from + 35 <= first.until
   }
