@@ -38,24 +38,42 @@ and one that only divides into twos is a reel.
 It exits with 2 for a wrong row or option, and with 1 if it can't save a file.
 
 ## What's proved, and what's tested
-Proved, for every run that finishes:
+The proofs cover the score, the air and the arithmetic on whole samples, for every run that
+finishes. They stop at the reeds, whose floating-point sound is tested by listening to it.
+
+Proved:
 - Every pipe has two different notes, in every scale.
-- Every sample is zero in the still part of each breath, and no sample clips. Writing the samples
-  into the WAV is only tested.
-- In the same wind, a greater draw on the air never gives a pipe more pressure or a higher pitch.
-  Before the sigh deepens, a draw of seven pipes puts each at least 30 cents below its own pitch.
-  Counting the open pipes is only tested.
-- No step of the rounds and the panting is set to a slower pace than an earlier one. That the pace
-  really doubles is only tested.
-- Any row ends with the sigh, and then a silence. Every villager holds a pipe to the end of it, and
-  its second half has only the home note, a third and the fifth. In its last two fifths, neither sag
-  nor detuning bends any pipe.
+- A row is accepted exactly when it's written as above, and is read sign for sign.
+- On both breaths of every round, the piper opens just the pipes of your row, one at a time. Each
+  opens within the first seventh of its step, stays open through its holds, and is covered in the
+  last third of its last step.
+- There's at least one round. Each is a breath out and then a breath in, and has all the villagers
+  of the round before and one more.
+- In the rounds and the panting, no breath lasts longer than an earlier one, or is set to a slower
+  pace. The panting is set to at least twice the first pace. Then he holds his breath for at least
+  3 s, and it's never otherwise still for more than 0.75 s.
+- The air counts every open pipe. Opening more in a breath never gives any pipe more pressure or a
+  higher pitch. A breath doesn't sag until it has more than three open. Eight that stay open for
+  120 ms put every pipe at least 30 cents below its own pitch, except after the sigh's first third.
+- Any row ends with the sigh, and then a silence. Its second half has the home note at the bottom,
+  the scale's own third, the fifth and nothing else, and every villager holds a pipe all through
+  that half. In its last two fifths, neither sag nor detuning bends any pipe.
+- Every sample is zero in the still part of each breath, and no sample clips. Encoding them as a WAV
+  changes none.
 
 Only tested:
+- The reeds sound what the score and the air give them. The tests measure the two notes of a pipe,
+  each villager's pitch and sag, the beating, the sag in a real round and the pure last chord in the
+  samples themselves.
+- The command joins those parts and saves the result, with the right header. For five typed rows, a
+  script writes down the first call and its answer from the saved WAV, with their holds and rests.
+- Any row gets at least five rounds, each with more notes than the last, and one of them sags by 30
+  cents under the piper. As he pants, the piper plays the row's opening at the pace that's set.
 - Once the drone has joined, in the second round, the held breath (3.4 s) is by far the longest
   silence. Before that your rests are silent too, and can be longer: 8.3 s for `1` and 31 rests.
-- The reeds sound the pitches that they're given. The tests measure the two notes of a pipe, the
-  beating, the sag and the pure last chord in the samples themselves.
 - The seeds, the story and the picture.
 
-Overflow and indexes that aren't proved safe are checked at run time.
+Checked at run time:
+- A step lasts at least 20 ms, which the proofs about the rounds rely on. The shortest that the
+  noisiest rows reach is about 70 ms.
+- Overflow and indexes that aren't proved safe.
