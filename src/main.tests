@@ -32,6 +32,12 @@ test "a row goes out as a call and comes home as an answer" with scenarios {
   })
 }
 
+test "two holds that stand by themselves are part of the row" with scenarios {
+  with_tool(() => {
+    expect run_command("--sleep light 13 -- 54").stdout.contains("row     1   3   -   -   5   4\n")
+  })
+}
+
 test "a bad row is refused" with scenarios {
   with_tool(() => {
     refusal = run_command("139")
