@@ -1,4 +1,5 @@
 // These tests run the real main on a simulated machine.
+import system { FakeEnv }
 import server/scenarios { CommandResult, read_file_bytes, run_command }
 
 fn with_tool(scene: fn()) { scenarios.run(main, autostart: false, scene) }
@@ -36,6 +37,40 @@ test "two holds that stand by themselves are part of the row" with scenarios {
   with_tool(() => {
     expect run_command("--sleep light 13 -- 54").stdout.contains("row     1   3   -   -   5   4\n")
   })
+}
+
+// The row that these arguments ask for, or none if they have an unknown option.
+fn row_of(arguments: List<Text>) -> rows.Row? {
+  with Env = FakeEnv { arguments, trusts_arguments: true } {
+    options = cli.read<Options>("reeds") catch cli.Error { reason: :unknown_option, .. } {
+      return none
+    }
+
+    chosen(options).0.row
+  }
+}
+
+// Nothing after a bare -- is an option, and nor is a word that starts as a negative number does.
+fn has_option_lookalike(words: [Text]) -> Bool {
+  words[..words.find("--") else words.size].any(word => {
+    word.starts_with("-")
+      and word != "-"
+      and not word.starts_with("-2")
+      and not word.starts_with("-.2")
+  })
+}
+
+test "spaces outside quotes never change a row" {
+  var typed = "1"
+  for _ in 0..4 { typed.add(each("2", "-", ".", " 2", " -", " .")) }
+
+  words: List<Text> = typed.words().map(word => "{word}")
+  expect row_of(words) == if has_option_lookalike(words) { none } else { some(rows.parse(typed)) }
+}
+
+test "a -- before the row only ends the options" {
+  expect row_of(["--", "13", "--", "54"]) == rows.parse("13--54")
+  expect row_of(["--seed", "7", "--"]) == seeds.choose(7).row
 }
 
 test "a bad row is refused" with scenarios {
