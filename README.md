@@ -27,6 +27,9 @@ A row has up to 32 steps. `1` to `8` uncover a pipe, `-` holds the step before, 
 starts with a pipe, and spaces, commas and `|` are ignored. A row that divides into threes is a jig,
 and one that only divides into twos is a reel.
 
+Put a row with spaces in quotes. Without them, a word such as `-.` is refused, since it looks like an
+option, and no option can follow a bare `--`.
+
 | Option | What it does |
 |-|-|
 | `--seed N` | Chooses the row and the scale, in place of a typed row. |

@@ -13,25 +13,37 @@ import ./story
 import ./tuning { Scale }
 import ./wav
 
+// A bare -- ends the options, but in a row it's also two holds.
+type Word =
+  | signs(Text)  // pipes 1 to 8, with - to hold and . to rest, in quotes if spaced: "1346 -54."
+  | dashes
+
+Word is cli.Cli { signs as "ROW", dashes as "--" }
+
 // Plays a harvest dance on reed pipes that a sleeping giant blows, and saves it as a WAV.
 data Options {
-  row: List<Text>,        // pipes 1 to 8, with - to hold and . to rest, as in 1346-54.
+  words: List<Word>,
   seed: Int?,             // let this number choose the row (with neither, chance chooses)
   scale: Scale?,          // how the pipes are tuned, in place of barley or the seed's choice
   sleep: Sleep = :sound,  // how well the giant sleeps
   out: cli.FileOrDash?,   // where the sound goes, in place of dance.wav
   picture: cli.File?,     // also draw the dance, as an SVG
-} where row.is_empty() or seed is none, "give a row or a seed, but not both"
+} where typed_row(words) is none or seed is none, "give a row or a seed, but not both"
 
 Options is cli.Cli {
-  row as "ROW", seed as "--seed", scale as "--scale", sleep as "--sleep", out as "-o --out"
+  seed as "--seed", scale as "--scale", sleep as "--sleep", out as "-o --out"
+}
+
+// No row starts with a hold, so a -- before the row isn't part of it.
+fn typed_row(words: [Word]) -> Text? {
+  first = try words.find_where(word => word is :signs(_))
+  words[first..].map(word => if word is :signs(signs) { signs } else { "--" }).join(" ")
 }
 
 // The row and the scale, and the seed that chose them if the user typed no row.
 fn chosen(options: Options) -> (Choice, Int?) {
-  if not options.row.is_empty() {
-    row = rows.parse(options.row.join(" "))
-    return (Choice { row, scale: options.scale else :barley }, none)
+  if typed_row(options.words) is some(typed) {
+    return (Choice { row: rows.parse(typed), scale: options.scale else :barley }, none)
   }
 
   seed = options.seed else Random.below(100_000)
