@@ -10,6 +10,12 @@ grep -q 'call    E4  G4  B4  E5' story
 cmp dance.wav printed.wav
 cmp story told
 
+# Standard output has other names too.
+"$PROGRAM" 1346 --scale ember -o /dev/stdout 2> told | cat > piped.wav
+cmp dance.wav piped.wav
+if "$PROGRAM" 1346 --scale ember -o - --picture both > both 2> told; then exit 1; fi
+cmp dance.wav both
+
 # With no row, it names a seed. That seed, or the row that it chose, makes the same dance again.
 "$PROGRAM" --scale rye -o chance.wav > story
 "$PROGRAM" --scale rye -o seed.wav --seed "$(sed -n 's/.*from seed //p' story)" > /dev/null
