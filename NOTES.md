@@ -30,5 +30,7 @@
 - There's no echo, since it would sound while his breath is still.
 - The same row, scale and sleep always give the same file, whether the row was typed or a seed chose
   it. Every file peaks at 1 dB below full scale.
-- An existing file is replaced. If the picture and the sound name the same file, the sound is kept
-  and the run fails.
+- An existing file is replaced. If the picture and the sound lead to the same file or stream, by
+  whatever names, the sound is kept and the run fails.
+- The story goes to standard output, or to standard error if the sound or the picture has taken that.
+  If they take both, it isn't told.

@@ -51,14 +51,42 @@ fn chosen(options: Options) -> (Choice, Int?) {
   (Choice { ..choice, scale: options.scale else choice.scale }, seed)
 }
 
+// Whether two outputs lead to one file, by whatever names. None is standard output.
+fn is_same_place(first: Path?, second: Path?) -> Bool {
+  if first is none and second is none { return true }
+
+  // A stream may have been sent to a file that we can't look up, and so can't save over either.
+  io.is_same_file(
+    first else "/dev/stdout",
+    second else "/dev/stdout",
+  ) catch io.Error { reason: :denied, .. } {
+    false
+  }
+}
+
+type Stream = standard_output | standard_error
+
+// The story mustn't end up in the sound or the picture.
+fn free_stream(outputs: [Path?]) -> Stream? {
+  if not outputs.any(output => is_same_place(output, none)) { return :standard_output }
+  if not outputs.any(output => is_same_place(output, "/dev/stderr")) { return :standard_error }
+  none
+}
+
 fn perform(choice: Choice, seed: Int?, options: Options) {
+  sound_path: Path? = if options.out is some(out) { out.path() } else { "dance.wav" }
+  var outputs: List<Path?> = [sound_path]
+  if options.picture is some(file) { outputs.push(file.path()) }
+
+  // Saving replaces a file, which then no longer looks like the stream that was sent to it.
+  story_stream = free_stream(outputs)
+
   dance = dances.compose(choice.row, choice.scale, options.sleep)
   sound = wav.encode(recording.record(dance), reed.frames_per_second)
-  sound_path: Path? = if options.out is some(out) { out.path() } else { "dance.wav" }
   io.save_or_print(sound_path, add => add(sound))
 
   if options.picture is some(file) {
-    if sound_path is some(saved) and io.is_same_file(saved, file.path()) {
+    if is_same_place(sound_path, file.path()) {
       fail error.other("the picture would overwrite the sound, so it wasn't saved")
     }
 
@@ -66,9 +94,12 @@ fn perform(choice: Choice, seed: Int?, options: Options) {
     io.save_or_print(file.path(), add => add(drawing))
   }
 
-  // The story mustn't end up in the sound.
   told = story.tell(choice.row, seed, dance)
-  if sound_path is none { io.print_error(told) } else { Console.print(told) }
+  match story_stream {
+    some(:standard_output) => Console.print(told)
+    some(:standard_error) => io.print_error(told)
+    none => {}
+  }
 }
 
 fn main() -> u8 {
