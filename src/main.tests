@@ -107,3 +107,12 @@ test "the picture is saved, but never over the sound" with scenarios {
     expect read_file_bytes("dance.wav") is some(kept) and kept.starts_with("RIFF")
   })
 }
+
+test "chance's seed is told even if the picture can't be saved" with scenarios {
+  with_tool(() => {
+    failure = run_command("--sleep light --picture nowhere/dance.svg")
+    expect failure.exit_code == 1 and failure.stderr.contains("no such file or folder")
+    expect read_file_bytes("dance.wav") is some(file) and file.starts_with("RIFF")
+    expect failure.stdout.contains("from seed ")
+  })
+}
