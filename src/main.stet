@@ -73,7 +73,18 @@ fn free_stream(outputs: [Path?]) -> Stream? {
   none
 }
 
+fn tell(told: Str, stream: Stream?) {
+  match stream {
+    some(:standard_output) => Console.print(told)
+    some(:standard_error) => io.print_error(told)
+    none => {}
+  }
+}
+
 fn perform(choice: Choice, seed: Int?, options: Options) {
+  // Only the story says how to make this dance again, so it's owed even if something then fails.
+  claim after io.save_or_print(_, _) returned _ { tell called }
+
   sound_path: Path? = if options.out is some(out) { out.path() } else { "dance.wav" }
   var outputs: List<Path?> = [sound_path]
   if options.picture is some(file) { outputs.push(file.path()) }
@@ -94,12 +105,7 @@ fn perform(choice: Choice, seed: Int?, options: Options) {
     io.save_or_print(file.path(), add => add(drawing))
   }
 
-  told = story.tell(choice.row, seed, dance)
-  match story_stream {
-    some(:standard_output) => Console.print(told)
-    some(:standard_error) => io.print_error(told)
-    none => {}
-  }
+  tell(story.tell(choice.row, seed, dance), story_stream)
 }
 
 fn main() -> u8 {
