@@ -33,4 +33,4 @@
 - An existing file is replaced. If the picture and the sound lead to the same file or stream, by
   whatever names, the sound is kept and the run fails.
 - The story goes to standard output, or to standard error if the sound or the picture has taken that.
-  If they take both, it isn't told.
+  If they take both, it isn't told. Once the sound is saved, it's told even if the picture fails.

@@ -81,6 +81,14 @@ fn tell(told: Str, stream: Stream?) {
   }
 }
 
+fn save_picture(drawing: Str, path: Path, sound_path: Path?) {
+  if is_same_place(sound_path, path) {
+    fail error.other("the picture would overwrite the sound, so it wasn't saved")
+  }
+
+  io.save_or_print(path, add => add(drawing))
+}
+
 fn perform(choice: Choice, seed: Int?, options: Options) {
   // Only the story says how to make this dance again, so it's owed even if something then fails.
   claim after io.save_or_print(_, _) returned _ { tell called }
@@ -96,16 +104,16 @@ fn perform(choice: Choice, seed: Int?, options: Options) {
   sound = wav.encode(recording.record(dance), reed.frames_per_second)
   io.save_or_print(sound_path, add => add(sound))
 
+  told = story.tell(choice.row, seed, dance)
   if options.picture is some(file) {
-    if is_same_place(sound_path, file.path()) {
-      fail error.other("the picture would overwrite the sound, so it wasn't saved")
-    }
-
     drawing = picture.draw(dance, story.title(choice.row, seed, choice.scale))
-    io.save_or_print(file.path(), add => add(drawing))
+    save_picture(drawing, file.path(), sound_path) catch e {
+      tell(told, story_stream)
+      fail e
+    }
   }
 
-  tell(story.tell(choice.row, seed, dance), story_stream)
+  tell(told, story_stream)
 }
 
 fn main() -> u8 {

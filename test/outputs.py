@@ -27,10 +27,10 @@ def check(sound_name, picture_name):
     is_refused = FILES.get(picture_name) == FILES[sound_name]
     if picture_name and not is_refused:
         expected[FILES[picture_name]] = PICTURE
+    if free := [stream for stream in ("out", "err") if not expected[stream]]:
+        expected[free[0]] = STORY
     if is_refused:
         expected["err"] += REFUSAL
-    elif free := [stream for stream in ("out", "err") if not expected[stream]]:
-        expected[free[0]] = STORY
 
     arguments = ["-o", sound_name] + (["--picture", picture_name] if picture_name else [])
     code, files = run(arguments)
