@@ -61,7 +61,8 @@ Proved:
 - Any row ends with the sigh, and then a silence. Its second half has the home note at the bottom,
   the scale's own third, the fifth and nothing else, and every villager holds a pipe all through
   that half. In its last two fifths, neither sag nor detuning bends any pipe.
-- Every sample is zero in the still part of each breath, and no sample clips. Encoding them as a WAV
+- Every sample is zero in the still part of each breath. Setting the level clips nothing: the
+  loudest sample lands on a ceiling below full scale, and no quieter one does. Encoding the samples as a WAV
   changes none.
 
 Only tested:

@@ -57,6 +57,10 @@ fn blown(breath: Breath, scale: Scale, seed: Int) -> List<i32> {
   mix.map(sample => i32((sample * 1e6).to_int() else panic("a reed's sound is finite")))
 }
 
+spec fn is_loudest(sample: i32, sound: [i32]) -> Bool {
+  sample != 0 and every other in sound { Int(other).abs() <= Int(sample).abs() }
+}
+
 // Scales a sound so that its loudest sample is at the ceiling.
 fn leveled(sound: [i32]) -> List<i16> {
   claim result.size == sound.size
@@ -66,9 +70,28 @@ fn leveled(sound: [i32]) -> List<i16> {
 
   claim every sample in result { -ceiling <= sample <= ceiling }
 
+  // Clipping would keep to that range too, but by flattening quieter samples against the ceiling.
+  claim every at in 0..sound.size {
+    (Int(result[at]).abs() == ceiling) == is_loudest(sound[at], sound)
+  }
+
   var peak = 1
-  for sample in sound { peak = max(peak, Int(sample).abs()) }
-  sound.map(sample => i16(Int(sample) * ceiling / peak))
+  for at, sample in sound {
+    invariant peak == 1 or any earlier in 0..at { Int(sound[earlier]).abs() == peak }
+    invariant peak >= 1 and every earlier in 0..at { Int(sound[earlier]).abs() <= peak }
+
+    peak = max(peak, Int(sample).abs())
+  }
+
+  sound.map(sample => scaled(sample, peak))
+}
+
+fn scaled(sample: i32, peak: Int) -> i16 {
+  proved require peak >= 1 and Int(sample).abs() <= peak
+  claim Int(result).abs() <= ceiling and (sample != 0 or result == 0)
+  claim (Int(result).abs() == ceiling) == (Int(sample).abs() == peak)
+
+  i16(Int(sample) * ceiling / peak)
 }
 
 spec fn samples_in(breaths: [Breath]) -> Int {
