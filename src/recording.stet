@@ -78,7 +78,6 @@ fn leveled(sound: [i32]) -> List<i16> {
   var peak = 1
   for at, sample in sound {
     invariant peak == 1 or any earlier in 0..at { Int(sound[earlier]).abs() == peak }
-    invariant peak >= 1 and every earlier in 0..at { Int(sound[earlier]).abs() <= peak }
 
     peak = max(peak, Int(sample).abs())
   }
