@@ -6,6 +6,13 @@
   Only the breath turns, and the pipes' second notes make the new tune.
 - **The last chord is the biggest, so does it sag or is it in tune?** Both. It comes in flat and
   beating, and rises into tune as the sigh deepens.
+- **Must the held breath be the longest silence?** We let the piper's rests be silent while he plays
+  alone, so `1` and 31 rests begins with two silences of 8 s, against the held breath's 3.4 s. The
+  snore or the drone could fill them.
+- **Should the last chord have the same balance in every dance?** Ours doesn't. Pipes that share a
+  note stop beating wherever they happen to be, and can nearly cancel. The piper's note is 14 times
+  weaker for seed 22 than for seed 107, though other octaves keep the chord whole. Pulling those
+  reeds into phase would even it out, and would change every dance's sound.
 
 ## Rules that must always hold
 1. Every pipe has one note for his breath out, and a different one for his breath in.
@@ -20,6 +27,7 @@
 ## Other rules
 - A row that divides into neither twos nor threes gets one more step, as a hold. One of fewer than
   eight steps is repeated until it fills a breath. A hold after a rest is more rest.
+- A bare `--` before the row only ends the options. Anywhere later, it's also two holds.
 - A round is one breath out and one in. The breath is still for the last third of its last step, so
   the beat carries on.
 - The racket is how many pipes are open, on average, so he sleeps longer through a row of rests.

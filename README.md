@@ -2,7 +2,8 @@
 
 The villagers have planted eight reed pipes in the barley on a sleeping giant's chest. Each pipe
 sounds one note as he breathes out and another as he breathes in. Type a row of pipes, and you get
-a WAV of their harvest dance, about a minute long.
+a WAV of their harvest dance: about a minute for a short row, and up to two and a half
+for a long one.
 
     stet release -o out/reeds                # builds it
 
@@ -46,7 +47,7 @@ finishes. They stop at the reeds, whose floating-point sound is tested by listen
 
 Proved:
 - Every pipe has two different notes, in every scale.
-- A row is accepted exactly when it's written as above, and is read sign for sign.
+- A row's text is accepted exactly when it's written as above, and is read sign for sign.
 - On both breaths of every round, the piper opens just the pipes of your row, one at a time. Each
   opens within the first seventh of its step, stays open through its holds, and is covered in the
   last third of its last step.
@@ -58,9 +59,9 @@ Proved:
 - The air counts every open pipe. Opening more in a breath never gives any pipe more pressure or a
   higher pitch. A breath doesn't sag until it has more than three open. Eight that stay open for
   120 ms put every pipe at least 30 cents below its own pitch, except after the sigh's first third.
-- Any row ends with the sigh, and then a silence. Its second half has the home note at the bottom,
-  the scale's own third, the fifth and nothing else, and every villager holds a pipe all through
-  that half. In its last two fifths, neither sag nor detuning bends any pipe.
+- Any row ends with the sigh, and then a silence. The sigh's second half has the home note at the
+  bottom, the scale's own third, the fifth and nothing else, and every villager holds a pipe all
+  through it. In its last two fifths, neither sag nor detuning bends any pipe.
 - Every sample is zero in the still part of each breath. Setting the level clips nothing: the
   loudest sample lands on a ceiling below full scale, and no quieter one does. Encoding the samples as a WAV
   changes none.
@@ -69,8 +70,11 @@ Only tested:
 - The reeds sound what the score and the air give them. The tests measure the two notes of a pipe,
   each villager's pitch and sag, the beating, the sag in a real round and the pure last chord in the
   samples themselves.
+- How hard he blows, and that a crowd makes each pipe softer as well as flatter.
 - The command joins those parts and saves the result, with the right header. For five typed rows, a
   script writes down the first call and its answer from the saved WAV, with their holds and rests.
+- A row without quotes is read as it's typed, or else refused. The sound, the picture and the story
+  never run into each other, wherever they're sent.
 - Any row gets at least five rounds, each with more notes than the last, and one of them sags by 30
   cents under the piper. As he pants, the piper plays the row's opening at the pace that's set.
 - Once the drone has joined, in the second round, the held breath (3.4 s) is by far the longest
