@@ -2,8 +2,8 @@
 
 The villagers have planted eight reed pipes in the barley on a sleeping giant's chest. Each pipe
 sounds one note as he breathes out and another as he breathes in. Type a row of pipes, and you get
-a WAV of their harvest dance: about a minute for a short row, and up to two and a half
-for a long one.
+a WAV of their harvest dance: about a minute for a short row, and up to two and a half for a long
+one.
 
     stet release -o out/reeds                # builds it
 
@@ -63,8 +63,8 @@ Proved:
   bottom, the scale's own third, the fifth and nothing else, and every villager holds a pipe all
   through it. In its last two fifths, neither sag nor detuning bends any pipe.
 - Every sample is zero in the still part of each breath. Setting the level clips nothing: the
-  loudest sample lands on a ceiling below full scale, and no quieter one does. Encoding the samples as a WAV
-  changes none.
+  loudest sample lands on a ceiling below full scale, and no quieter one does. Encoding the samples
+  as a WAV changes none.
 
 Only tested:
 - The reeds sound what the score and the air give them. The tests measure the two notes of a pipe,
@@ -74,7 +74,7 @@ Only tested:
 - The command joins those parts and saves the result, with the right header. For five typed rows, a
   script writes down the first call and its answer from the saved WAV, with their holds and rests.
 - A row without quotes is read as it's typed, or else refused. The sound, the picture and the story
-  never run into each other, wherever they're sent.
+  stay apart when they're sent to files, links or the standard streams.
 - Any row gets at least five rounds, each with more notes than the last, and one of them sags by 30
   cents under the piper. As he pants, the piper plays the row's opening at the pace that's set.
 - Once the drone has joined, in the second round, the held breath (3.4 s) is by far the longest
