@@ -57,7 +57,8 @@ fn wind(breath: Breath, ms: Int) -> Fraction {
     :snoring => arch
 
     // He blows harder as his breath quickens.
-    :round(_, step_ms) | :panting(step_ms) => 820 - 300 * ramp(step_ms, 100, 270) / full + arch / 7
+    :round(_, _, step_ms) | :panting(step_ms) =>
+      820 - 300 * ramp(step_ms, 100, 270) / full + arch / 7
     :gasp => 800 + 200 * done / full
     :sigh => {
       swell = 750 * ramp(done, 0, 30) + 250 * ramp(done, 170, 300)

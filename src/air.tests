@@ -8,7 +8,7 @@ expect with_pipes(3).sag_cents() == 0
 expect with_pipes(8).sag_cents() == 40
 
 fn breath_of(blow_ms: Size, notes: List<Note>) -> Breath {
-  Breath { scene: :round(:piper, 200), way: :outward, blow_ms, still_ms: 0, notes }
+  Breath { scene: :round(:piper, 0, 200), way: :outward, blow_ms, still_ms: 0, notes }
 }
 
 test "the air sags under a chord, and recovers after it" {
@@ -33,7 +33,7 @@ test "the wind begins and ends with nothing, so no note clicks" {
 }
 
 test "he blows harder as the dance races" {
-  slow = of(Breath { ..breath_of(1000, []), scene: :round(:piper, 270) })
-  fast = of(Breath { ..breath_of(1000, []), scene: :round(:larks, 120) })
+  slow = of(Breath { ..breath_of(1000, []), scene: :round(:piper, 0, 270) })
+  fast = of(Breath { ..breath_of(1000, []), scene: :round(:larks, 0, 120) })
   expect fast[500].wind > slow[500].wind + 200
 }

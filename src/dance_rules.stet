@@ -2,6 +2,7 @@
 import ./phrases { asks_for, step_at, steps_in }
 import ./rows { Row }
 import ./score { Breath, Note }
+import ./tunes { Tune }
 import ./tuning { Way }
 import ./village { Player, villagers }
 
@@ -49,10 +50,16 @@ pub spec fn plays_row(notes: [Note], row: Row, step_ms: Int) -> Bool {
 }
 
 pub spec fn carries_row(breath: Breath, row: Row) -> Bool {
-  :round(_, step_ms) = breath.scene else return true
+  :round(_, _, step_ms) = breath.scene else return false
   breath.length_ms() == steps_in(row) * step_ms
     and 3 * breath.still_ms <= step_ms
     and plays_row(breath.notes, row, step_ms)
+}
+
+// A round's breath carries the strain that its scene names.
+pub spec fn carries_strain(breath: Breath, tune: Tune) -> Bool {
+  :round(_, strain, _) = breath.scene else return true
+  strain < tune.strains.size and carries_row(breath, tune.strains[strain])
 }
 
 // Whether a breath with this pace and length may come after this one.
@@ -81,7 +88,7 @@ pub spec fn has_players(notes: [Note], players: [Player]) -> Bool {
 // Rounds count from 0, and each has one more player than the last.
 pub spec fn is_round(breath: Breath, round: Int, way: Way) -> Bool {
   0 <= round < villagers.size
-    and (breath.scene is :round(newcomer, _) and newcomer == villagers[round])
+    and (breath.scene is :round(newcomer, _, _) and newcomer == villagers[round])
     and breath.way == way
     and has_players(breath.notes, villagers[..round + 1])
 }
@@ -111,7 +118,7 @@ pub spec fn runs_its_course(breaths: [Breath], rounds: Int) -> Bool {
   1 <= rounds
     and 3 + 2 * rounds < held
     and begins_with_rounds(breaths, rounds)
-    and breaths[3].scene is :round(:piper, 270)
+    and breaths[3].scene is :round(:piper, _, 270)
     and every at in 3 + 2 * rounds..held { is_racing(breaths[at]) }
     and is_held(breaths[held])
     and every at, breath in breaths { at == held or breath.still_ms <= 750 }

@@ -1,11 +1,12 @@
-// Turns a row into a whole dance.
+// Turns a tune into a whole dance.
 import ./dance_rules as rules
 import ./ending
 import ./giant { Giant, Sleep }
 import ./parts
-import ./phrases { Phrase, Tone }
+import ./phrases { Phrase, Tone, steps_in }
 import ./rows { Row }
 import ./score { Breath, Dance, Note, Scene }
+import ./tunes { Tune }
 import ./tuning { Scale, Way, root_pipe }
 import ./village { Player, villagers }
 
@@ -59,7 +60,7 @@ fn danced(phrase: Phrase, players: [Player], scene: Scene, way: Way) -> Breath {
 
   claim every row: Row {
     if phrase.is_of(row) and players.size > 0 and players.is_prefix_of(villagers) {
-      rules.carries_row(result, row)
+      scene is not :round(_, _, _) or rules.carries_row(result, row)
     }
   }
 
@@ -100,9 +101,9 @@ fn snoring(way: Way) -> Breath {
 }
 
 // The breaths so far keep the rules, and one with this pace and this many steps may come next.
-spec fn can_go_on(breaths: [Breath], row: Row, step_ms: Int, steps: Int) -> Bool {
+spec fn can_go_on(breaths: [Breath], tune: Tune, step_ms: Int, steps: Int) -> Bool {
   starts_slow = if breaths.size > 3 {
-    breaths[3].scene is :round(:piper, 270)
+    breaths[3].scene is :round(:piper, _, 270)
   } else {
     step_ms == 270
   }
@@ -110,53 +111,55 @@ spec fn can_go_on(breaths: [Breath], row: Row, step_ms: Int, steps: Int) -> Bool
   starts_slow
     and rules.never_slows(breaths)
     and every done in breaths { done.still_ms <= 750 }
-    and every done in breaths { rules.carries_row(done, row) }
+    and every done in breaths { rules.carries_strain(done, tune) }
     and every done in breaths { rules.keeps_pace(done, step_ms, steps * step_ms) }
 }
 
 // A round is one breath out and one breath in. Rounds go on until he can bear no more, or until
 // the whole village has joined, which nobody could sleep through.
-pub fn compose(row: Row, scale: Scale, sleep: Sleep) -> Dance {
+pub fn compose(tune: Tune, scale: Scale, sleep: Sleep) -> Dance {
   claim result.scale == scale and result.breaths.size >= 2
   claim ending.ends_at_home(result.breaths[result.breaths.size - 1], scale)
   claim rules.never_slows(result.breaths)
   claim any rounds in 1..=9 { rules.runs_its_course(result.breaths, rounds) }
-  claim every breath in result.breaths { rules.carries_row(breath, row) }
+  claim every breath in result.breaths { rules.carries_strain(breath, tune) }
 
-  phrase = phrases.of(row)
   var sleeper = Giant(sleep), players = List<Player>()
   var breaths: List<Breath> = [snoring(:inward), snoring(:outward), snoring(:inward)]
   for round, newcomer in villagers {
     invariant players == villagers[..round]
     invariant breaths.size == 3 + 2 * round and rules.begins_with_rounds(breaths, round)
-    invariant can_go_on(breaths, row, sleeper.step_ms(), phrase.steps)
+    invariant can_go_on(breaths, tune, sleeper.step_ms(), steps_in(tune.strains[0]))
 
     if sleeper.is_waking() { break }
     players.push(newcomer)
+    strain = tune.strain_in(round)
+    phrase = phrases.of(tune.strains[strain])
     for way in Way.all {
-      invariant can_go_on(breaths, row, sleeper.step_ms(), phrase.steps)
+      invariant can_go_on(breaths, tune, sleeper.step_ms(), steps_in(tune.strains[0]))
 
-      var breath = danced(phrase, players, :round(newcomer, sleeper.step_ms()), way)
-      prove rules.carries_row(breath, row)
+      var breath = danced(phrase, players, :round(newcomer, strain, sleeper.step_ms()), way)
+      prove rules.carries_strain(breath, tune)
       sleeper.hear(giant.racket(breath))
       if way is :inward and sleeper.is_snoring() { breath.notes.push(snore(breath.blow_ms / 3)) }
-      prove rules.carries_row(breath, row)
+      prove rules.carries_strain(breath, tune)
       prove rules.is_round(breath, round, way)
       breaths.push(breath)
     }
   }
 
   sleeper.startle()
+  last_phrase = phrases.of(tune.strains[tune.strain_in(players.size - 1)])
   spec first_pant = 3 + 2 * players.size
-  spec beat = phrase.meter.steps_per_beat
+  spec beat = last_phrase.meter.steps_per_beat
   for number, beats in pants {
     invariant sleeper.is_waking() and breaths.size == first_pant + number
     invariant rules.begins_with_rounds(breaths, players.size)
     invariant every at in first_pant..breaths.size { rules.is_racing(breaths[at]) }
-    invariant can_go_on(breaths, row, sleeper.step_ms(), (pants.get(number) else 1) * beat)
+    invariant can_go_on(breaths, tune, sleeper.step_ms(), (pants.get(number) else 1) * beat)
 
     way: Way = if number % 2 == 0 { :outward } else { :inward }
-    breath = danced(phrase.opening(beats), players, :panting(sleeper.step_ms()), way)
+    breath = danced(last_phrase.opening(beats), players, :panting(sleeper.step_ms()), way)
     sleeper.hear(giant.racket(breath) / 4)  // A pant is over too soon to stir him as much.
     breaths.push(breath)
   }

@@ -1,4 +1,5 @@
 import ./rows { Step }
+import ./sketches { Sketch }
 
 fn villagers_notes(breath: Breath) -> List<Note> {
   breath.notes.filter(note => villagers.has(note.player))
@@ -9,12 +10,12 @@ fn players_in(breath: Breath) -> Set<Player> {
 }
 
 fn rounds_of(dance: Dance) -> List<Breath> {
-  dance.breaths.filter(breath => breath.scene is :round(_, _))
+  dance.breaths.filter(breath => breath.scene is :round(_, _, _))
 }
 
-test "the piper plays the row, out and then in, in every round" (row: Row, sleep: Sleep) {
-  typed = row.filter(step => step is :open(_))
-  for at, breath in rounds_of(compose(row, :barley, sleep)) {
+test "the piper plays each round's strain, out and then in" (sketch: Sketch, sleep: Sleep) {
+  for at, breath in rounds_of(compose(sketch.tune(), :barley, sleep)) {
+    typed = sketch.row_in(at / 2).filter(step => step is :open(_))
     expect breath.way == if at % 2 == 0 { Way.outward } else { Way.inward }
     played = breath.notes.filter(note => note.player == :piper)
     expect played.size > 0 and played.size % typed.size == 0
@@ -22,20 +23,27 @@ test "the piper plays the row, out and then in, in every round" (row: Row, sleep
   }
 }
 
-test "each round keeps its players, and opens more pipes than the last" (row: Row, sleep: Sleep) {
-  breaths = rounds_of(compose(row, :barley, sleep))
+test "each round keeps its players, and opens more pipes than its strain has before" (
+  sketch: Sketch,
+  sleep: Sleep,
+) {
+  breaths = rounds_of(compose(sketch.tune(), :barley, sleep))
   expect breaths.size >= 2 * 5
   for at in 2..breaths.size {
     before = players_in(breaths[at - 2])
     now = players_in(breaths[at])
     expect now.has_all(before) and now.size == before.size + 1
-    expect villagers_notes(breaths[at]).size > villagers_notes(breaths[at - 2]).size
+    for earlier in 0..=at - 2 {
+      if sketch.row_in(earlier / 2) == sketch.row_in(at / 2) {
+        expect villagers_notes(breaths[at]).size > villagers_notes(breaths[earlier]).size
+      }
+    }
   }
 }
 
-test "his breaths get shorter, until the dance is racing" (row: Row, sleep: Sleep) {
-  breaths =
-    compose(row, :barley, sleep).breaths.filter(breath => breath.scene.step_ms() is not none)
+test "his breaths get shorter, until the dance is racing" (sketch: Sketch, sleep: Sleep) {
+  breaths = compose(sketch.tune(), :barley, sleep).breaths
+    .filter(breath => breath.scene.step_ms() is not none)
   for at in 1..breaths.size {
     expect breaths[at].length_ms() <= breaths[at - 1].length_ms()
   }
@@ -44,13 +52,14 @@ test "his breaths get shorter, until the dance is racing" (row: Row, sleep: Slee
   expect 2 * paces[paces.size - 1] <= paces[0]
 }
 
-test "the dancers pant through the row's first two beats, and then its first" (
-  row: Row,
+test "the dancers pant through the last strain's first two beats, and then its first" (
+  sketch: Sketch,
   sleep: Sleep,
 ) {
-  dance = compose(row, :barley, sleep)
+  dance = compose(sketch.tune(), :barley, sleep)
   rounds = rounds_of(dance)
   dancers = players_in(rounds[rounds.size - 1])
+  row = sketch.row_in(rounds.size / 2 - 1)
   period = if row.size % 2 == 0 or row.size % 3 == 0 { row.size } else { row.size + 1 }
   beat = if period % 3 == 0 { 3 } else { 2 }
 
@@ -75,7 +84,7 @@ test "the dancers pant through the row's first two beats, and then its first" (
 }
 
 fn round_count(row: Str, sleep: Sleep) -> Int {
-  rounds_of(compose(rows.parse(row), :barley, sleep)).size / 2
+  rounds_of(compose(tunes.parse(row), :barley, sleep)).size / 2
 }
 
 expect Sleep.all.map(sleep => round_count("1346-54.", sleep)) == [5, 8, 9]
@@ -84,11 +93,11 @@ expect Sleep.all.map(sleep => round_count("1346-54.", sleep)) == [5, 8, 9]
 expect round_count("1.......", :light) > round_count("12345678", :light)
 
 test "he breathes out and in by turns, and ends with a held breath and a sigh" (
-  row: Row,
+  sketch: Sketch,
   scale: Scale,
   sleep: Sleep,
 ) {
-  breaths = compose(row, scale, sleep).breaths
+  breaths = compose(sketch.tune(), scale, sleep).breaths
   for at in 1..breaths.size { expect breaths[at].way != breaths[at - 1].way }
 
   held = breaths[breaths.size - 2]
@@ -97,30 +106,42 @@ test "he breathes out and in by turns, and ends with a held breath and a sigh" (
   expect players_in(breaths[breaths.size - 1]).has_all(Set.of(villagers))
 }
 
-test "he snores into the dance, and stops as he stirs" (row: Row, sleep: Sleep) {
-  dance = compose(row, :barley, sleep)
+test "he snores into the dance, and stops as he stirs" (sketch: Sketch, sleep: Sleep) {
+  dance = compose(sketch.tune(), :barley, sleep)
   rounds = rounds_of(dance)
   expect dance.breaths[0].notes.all(note => note.player == :snore)
   expect rounds[1].notes.any(note => note.player == :snore)
   expect rounds[rounds.size - 1].notes.all(note => note.player != :snore)
 }
 
-test "every note lies within the wind of its breath" (row: Row, scale: Scale, sleep: Sleep) {
-  for breath in compose(row, scale, sleep).breaths {
+test "every note lies within the wind of its breath" (sketch: Sketch, scale: Scale, sleep: Sleep) {
+  for breath in compose(sketch.tune(), scale, sleep).breaths {
     expect breath.still_ms > 0
     expect breath.notes.all(note => 0 <= note.from < note.until <= breath.blow_ms)
   }
 }
 
 test "the quietest row still sets the deepest sleeper racing" {
-  dance = compose(rows.parse("1" + ".".repeat(each(26, 29, 31))), :barley, :deep)
+  dance = compose(tunes.parse("1" + ".".repeat(each(26, 29, 31))), :barley, :deep)
   expect dance.breaths.first_where(breath => breath.scene is :panting(_))?.scene == :panting(120)
 }
 
 test "the noisiest rows get five rounds, and stay well clear of the shortest step" {
   sign = each("1", "-")
-  dance = compose(rows.parse("1" + sign.repeat(each(0..32))), :barley, each(Sleep.all))
+  dance = compose(tunes.parse("1" + sign.repeat(each(0..32))), :barley, each(Sleep.all))
   expect rounds_of(dance).size >= 2 * 5
   paces = dance.breaths.filter_map(breath => breath.scene.step_ms())
   expect paces.all(step_ms => step_ms >= 3 * shortest_step_ms)
 }
+
+test "a strain that's played in place of another makes its own racket" {
+  sleep = each(Sleep.all)
+  alone = rounds_of(compose(tunes.parse("1-------"), :barley, sleep))
+  mixed = rounds_of(compose(tunes.parse("1------- / 1......."), :barley, sleep))
+
+  // The first two breaths are strain A, and the third has heard only them.
+  for at in 0..3 { expect mixed[at].length_ms() == alone[at].length_ms() }
+  expect mixed[3].length_ms() > alone[3].length_ms()
+}
+
+expect round_count("1....... / 12345678", :light) < round_count("1.......", :light)

@@ -7,9 +7,9 @@ import ./giant { Sleep }
 import ./picture
 import ./recording
 import ./reed
-import ./rows
-import ./seeds { Choice }
+import ./seeds
 import ./story
+import ./tunes { Tune }
 import ./tuning { Scale }
 import ./wav
 
@@ -40,15 +40,15 @@ fn typed_row(words: [Word]) -> Text? {
   words[first..].map(word => if word is :signs(signs) { signs } else { "--" }).join(" ")
 }
 
-// The row and the scale, and the seed that chose them if the user typed no row.
-fn chosen(options: Options) -> (Choice, Int?) {
+// The tune and the scale, and the seed that chose them if the user typed no row.
+fn chosen(options: Options) -> (Tune, Scale, Int?) {
   if typed_row(options.words) is some(typed) {
-    return (Choice { row: rows.parse(typed), scale: options.scale else :barley }, none)
+    return (tunes.parse(typed), options.scale else :barley, none)
   }
 
   seed = options.seed else Random.below(100_000)
   choice = seeds.choose(seed)
-  (Choice { ..choice, scale: options.scale else choice.scale }, seed)
+  (tunes.of([choice.row]), options.scale else choice.scale, seed)
 }
 
 // Whether two outputs lead to one file, by whatever names. None is standard output.
@@ -89,7 +89,7 @@ fn save_picture(drawing: Str, path: Path, sound_path: Path?) {
   io.save_or_print(path, add => add(drawing))
 }
 
-fn perform(choice: Choice, seed: Int?, options: Options) {
+fn perform(tune: Tune, scale: Scale, seed: Int?, options: Options) {
   // Only the story says how to make this dance again, so it's owed even if something then fails.
   claim after io.save_or_print(_, _) returned _ { tell called }
 
@@ -100,13 +100,13 @@ fn perform(choice: Choice, seed: Int?, options: Options) {
   // Saving replaces a file, which then no longer looks like the stream that was sent to it.
   story_stream = free_stream(outputs)
 
-  dance = dances.compose(choice.row, choice.scale, options.sleep)
+  dance = dances.compose(tune, scale, options.sleep)
   sound = wav.encode(recording.record(dance), reed.frames_per_second)
   io.save_or_print(sound_path, add => add(sound))
 
-  told = story.tell(choice.row, seed, dance)
+  told = story.tell(tune, seed, dance)
   if options.picture is some(file) {
-    drawing = picture.draw(dance, story.title(choice.row, seed, choice.scale))
+    drawing = picture.draw(dance, story.title(tune, seed, scale))
     save_picture(drawing, file.path(), sound_path) catch e {
       tell(told, story_stream)
       fail e
@@ -118,10 +118,10 @@ fn perform(choice: Choice, seed: Int?, options: Options) {
 
 fn main() -> u8 {
   options = cli.read<Options>("reeds") catch e { return cli.report(e) }
-  (choice, seed) = chosen(options) catch problem {
-    return cli.report(cli.invalid("reeds", problem.message))
+  (tune, scale, seed) = chosen(options) catch problem {
+    return cli.report(cli.invalid("reeds", problem.text()))
   }
 
-  perform(choice, seed, options) catch e { return io.report(1, "reeds: {e}") }
+  perform(tune, scale, seed, options) catch e { return io.report(1, "reeds: {e}") }
   0
 }

@@ -1,6 +1,7 @@
 // These tests run the real main on a simulated machine.
 import system { FakeEnv }
 import server/scenarios { CommandResult, read_file_bytes, run_command }
+import ./rows
 
 fn with_tool(scene: fn()) { scenarios.run(main, autostart: false, scene) }
 
@@ -46,7 +47,7 @@ fn row_of(arguments: List<Text>) -> rows.Row? {
       return none
     }
 
-    chosen(options).0.row
+    chosen(options).0.strains[0]
   }
 }
 
@@ -114,5 +115,94 @@ test "chance's seed is told even if the picture can't be saved" with scenarios {
     expect failure.exit_code == 1 and failure.stderr.contains("no such file or folder")
     expect read_file_bytes("dance.wav") is some(file) and file.starts_with("RIFF")
     expect failure.stdout.contains("from seed ")
+  })
+}
+
+test "two strains take turns" with scenarios {
+  with_tool(() => {
+    expect run_command("'1346-54. / 8767 6-4.'") == CommandResult {
+      stdout: """
+        A harvest reel in the barley scale
+
+        row A   1   3   4   6   -   5   4   .
+        call    D4  F#4 A4  D5  -   B4  A4  .
+        answer  C#5 A4  E4  C#4 -   F#4 E4  .
+
+        row B   8   7   6   7   6   -   4   .
+        call    F#5 E5  D5  E5  D5  -   A4  .
+        answer  A3  B3  C#4 B3  C#4 -   E4  .
+
+        0:00  The giant snores.
+        0:06  Enter the piper for strain A, at 111 beats a minute.
+        0:10  Enter the drone for strain B, at 115 beats a minute.
+        0:14  Enter the piper's twin for strain A, at 125 beats a minute.
+        0:18  Enter the reapers for strain B, at 138 beats a minute.
+        0:21  Enter the oxherd for strain A, at 161 beats a minute.
+        0:24  Enter the children for strain B, at 187 beats a minute.
+        0:26  Enter the threshers for strain A, at 214 beats a minute.
+        0:29  Enter the miller for strain B, at 245 beats a minute.
+        0:30  He stirs and pants, and the dance races.
+        0:35  He draws one enormous breath, and holds it.
+        0:41  He sighs, and the whole village plays the last chord.
+        0:51  He sleeps on.
+
+        """,
+    }
+  })
+}
+
+test "four strains of one length are all heard, even by a light sleeper" with scenarios {
+  with_tool(() => {
+    expect run_command("13 / 8765432 / 4... / 6--8 --sleep light --scale rye") == CommandResult {
+      stdout: """
+        A harvest reel in the rye scale
+
+        row A   1   3
+        call    G4  B4
+        answer  A4  F4
+
+        row B   8   7   6   5   4   3   2
+        call    B5  A5  G5  F5  D5  B4  A4
+        answer  A5  D5  F5  G5  C5  F4  G4
+
+        row C   4   .   .   .
+        call    D5  .   .   .
+        answer  C5  .   .   .
+
+        row D   6   -   -   8
+        call    G5  -   -   B5
+        answer  F5  -   -   A5
+
+        0:00  The giant snores.
+        0:06  Enter the piper for strain A, at 111 beats a minute.
+        0:10  Enter the drone for strain B, at 120 beats a minute.
+        0:14  Enter the piper's twin for strain C, at 139 beats a minute.
+        0:17  Enter the reapers for strain D, at 155 beats a minute.
+        0:20  Enter the oxherd for strain A, at 204 beats a minute.
+        0:22  He stirs and pants, and the dance races.
+        0:26  He draws one enormous breath, and holds it.
+        0:32  He sighs, and the whole village plays the last chord.
+        0:43  He sleeps on.
+
+        """,
+    }
+  })
+}
+
+// What a refused run says. It has to print nothing else, and save nothing.
+fn refusal_of(arguments: Str) -> Text {
+  refusal = run_command("--picture dance.svg {arguments}")
+  expect refusal.exit_code == 2 and refusal.stdout == ""
+  expect read_file_bytes("dance.wav") is none and read_file_bytes("dance.svg") is none
+  refusal.stderr
+}
+
+test "a strain that's empty or of another length is refused by name" with scenarios {
+  with_tool(() => {
+    expect refusal_of("123 / 123456").contains("strain B")
+    expect refusal_of("1346 / 8765 /").contains("strain C")
+    expect refusal_of("13 / -- 54").contains("strain B")
+    expect refusal_of("139")
+      == "reeds: a row has only the pipes 1 to 8, - to hold and . to rest (see --help)\n"
   })
 }

@@ -68,7 +68,7 @@ fn landmarks(dance: Dance) -> List<Html> {
   var marks = List<Html>()
   for at, breath in dance.breaths {
     x = x_at(dance.start_ms(at), dance).to_fixed(1)
-    if breath.scene is :round(newcomer, _) and breath.way is :outward {
+    if breath.scene is :round(newcomer, _, _) and breath.way is :outward {
       y = if Int(newcomer) % 2 == 0 { 140 } else { 124 }
       marks.push("<text x='{x}' y='{y}'>{newcomer.name}</text>")
     } else if breath.scene is :gasp {

@@ -2,7 +2,8 @@ import ./dances
 import ./ending
 import ./giant { Sleep }
 import ./listening { cents_off, strength }
-import ./rows { Row }
+import ./sketches { Sketch }
+import ./tunes
 import ./village
 
 // The left channel, between two times.
@@ -12,7 +13,7 @@ fn heard(sound: [i16], from_ms: Int, until_ms: Int) -> List<F64> {
 }
 
 fn breath_of(way: tuning.Way, notes: List<Note>) -> Breath {
-  Breath { scene: :round(:piper, 200), way, blow_ms: 500, still_ms: 100, notes }
+  Breath { scene: :round(:piper, 0, 200), way, blow_ms: 500, still_ms: 100, notes }
 }
 
 test "one pipe sounds two notes, with silence where the breath turns" {
@@ -79,7 +80,7 @@ test "each villager sounds in their own octave, and shares the air" {
 }
 
 test "even the last note of a crowded round reaches the sound" {
-  breath = round_of(dances.compose(rows.parse("1346-54."), :barley, :deep), :larks, :outward)
+  breath = round_of(dances.compose(tunes.parse("1346-54."), :barley, :deep), :larks, :outward)
 
   // Another pipe draws the same air, so only its own sound can differ.
   var other = copy breath
@@ -89,7 +90,7 @@ test "even the last note of a crowded round reaches the sound" {
 
 fn round_of(dance: Dance, newcomer: village.Player, way: tuning.Way) -> Breath {
   dance.breaths.first_where(breath => {
-    breath.scene is :round(player, _) and player == newcomer and breath.way == way
+    breath.scene is :round(player, _, _) and player == newcomer and breath.way == way
   }) else panic("the dance has no such round")
 }
 
@@ -107,7 +108,7 @@ test "in a real round, the reapers' stamp pulls the piper flat, and the piper re
   // Pipe 5 is in none of the reapers' chords.
   scale = each(Scale.all)
   way = each(tuning.Way.all)
-  dance = dances.compose(rows.parse("5-------"), scale, :sound)
+  dance = dances.compose(tunes.parse("5-------"), scale, :sound)
   breath = round_of(dance, :reapers, way)
   step_ms = breath.length_ms() / 8
   sound = record(Dance { scale, breaths: [breath] })
@@ -119,8 +120,11 @@ test "in a real round, the reapers' stamp pulls the piper flat, and the piper re
   expect -46 <= cents_off(stamped, scale.hertz(5, way)) <= -34
 }
 
-test "any row has a round whose air sags by 30 cents under the piper" (row: Row, sleep: Sleep) {
-  breath = round_of(dances.compose(row, :barley, sleep), :reapers, :outward)
+test "any tune has a round whose air sags by 30 cents under the piper" (
+  sketch: Sketch,
+  sleep: Sleep,
+) {
+  breath = round_of(dances.compose(sketch.tune(), :barley, sleep), :reapers, :outward)
   airs = air.of(breath)
   expect breath.notes.any(note => {
     note.player == :piper and airs[note.from..note.until].any(now => now.bend_cents(note) <= -30)

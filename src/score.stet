@@ -1,4 +1,5 @@
 // A dance as it's written down: which pipes are open, in which breath. Times are in milliseconds.
+import ./tunes { Strain }
 import ./tuning { Pipe, Scale, Way }
 import ./village { Player }
 
@@ -9,14 +10,14 @@ pub data Note { player: Player, pipe: Pipe, from: Int, until: Int }
 // `step_ms` is the pace of the dance.
 pub type Scene =
   | snoring
-  | round(newcomer: Player, step_ms: Size)
+  | round(newcomer: Player, strain: Strain, step_ms: Size)
   | panting(step_ms: Size)
   | gasp
   | sigh
 
 pub fn Scene.step_ms(self) -> Size? {
   match self {
-    :round(_, step_ms) | :panting(step_ms) => step_ms
+    :round(_, _, step_ms) | :panting(step_ms) => step_ms
     :snoring | :gasp | :sigh => none
   }
 }

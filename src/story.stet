@@ -1,7 +1,7 @@
 // Tells the dance in words.
-import ./phrases
 import ./rows { Row, Step }
 import ./score { Breath, Dance }
+import ./tunes { Tune }
 import ./tuning { Scale, Way }
 
 fn sung(step: Step, scale: Scale, way: Way) -> Text {
@@ -14,38 +14,45 @@ fn columns(title: Str, cells: [Text]) -> Text {
 }
 
 // The row, above the notes that it sounds on each breath.
-fn call_and_answer(row: Row, scale: Scale) -> Text {
-  columns("row", row.map(step => step.sign()))
+fn call_and_answer(heading: Str, row: Row, scale: Scale) -> Text {
+  columns(heading, row.map(step => step.sign()))
     + columns("call", row.map(step => sung(step, scale, :outward)))
     + columns("answer", row.map(step => sung(step, scale, :inward)))
 }
 
-pub fn title(row: Row, seed: Int?, scale: Scale) -> Text {
-  dance = "A harvest {phrases.of(row).meter.name} in the {scale.name} scale"
+pub fn title(tune: Tune, seed: Int?, scale: Scale) -> Text {
+  dance = "A harvest {tune.meter().name} in the {scale.name} scale"
   if seed is some(number) { "{dance}, from seed {number}" } else { dance }
 }
 
 fn clock(ms: Int) -> Text { "{ms / 60_000}:{(ms / 1000 % 60).zero_pad(2)}" }
 
 // What there is to tell as a breath begins, if it begins something.
-fn news(breath: Breath, before: Breath?, steps_per_beat: Int) -> Text? {
+fn news(breath: Breath, before: Breath?, tune: Tune) -> Text? {
   match breath.scene {
     :snoring if before is none => "The giant snores."
-    :round(newcomer, step_ms) if breath.way is :outward => {
-      "Enter {newcomer.title}, at {60_000 / (step_ms * steps_per_beat)} beats a minute."
+    :round(newcomer, strain, step_ms) if breath.way is :outward => {
+      purpose = if tune.strains.size > 1 { " for strain {tunes.letter(strain)}" } else { "" }
+      pace = 60_000 / (step_ms * tune.meter().steps_per_beat)
+      "Enter {newcomer.title}{purpose}, at {pace} beats a minute."
     }
-    :panting(_) if before?.scene is some(:round(_, _)) => "He stirs and pants, and the dance races."
+    :panting(_) if before?.scene is some(:round(_, _, _)) =>
+      "He stirs and pants, and the dance races."
     :gasp => "He draws one enormous breath, and holds it."
     :sigh => "He sighs, and the whole village plays the last chord."
     else => none
   }
 }
 
-pub fn tell(row: Row, seed: Int?, dance: Dance) -> Text {
-  var told = "{title(row, seed, dance.scale)}\n\n{call_and_answer(row, dance.scale)}\n"
-  steps_per_beat = phrases.of(row).meter.steps_per_beat
+pub fn tell(tune: Tune, seed: Int?, dance: Dance) -> Text {
+  var told = "{title(tune, seed, dance.scale)}\n\n"
+  for strain, row in tune.strains {
+    heading = if tune.strains.size > 1 { "row {tunes.letter(strain)}" } else { "row" }
+    told.add("{call_and_answer(heading, row, dance.scale)}\n")
+  }
+
   for at, breath in dance.breaths {
-    if news(breath, dance.breaths.get(at - 1), steps_per_beat) is some(line) {
+    if news(breath, dance.breaths.get(at - 1), tune) is some(line) {
       told.add("{clock(dance.start_ms(at))}  {line}\n")
     }
   }

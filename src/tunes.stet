@@ -1,5 +1,5 @@
 // A whole tune: its strains, and the order that the rounds play them in.
-import ./phrases { steps_in }
+import ./phrases { Meter, steps_in }
 import ./rows { Row }
 
 pub const max_strains = 4
@@ -13,6 +13,12 @@ pub type Strains = List<Row> where 1 <= it.size <= max_strains
 
 pub type Tune { pub readonly strains: Strains }
   claim every row in @strains { steps_in(row) == steps_in(@strains[0]) }
+
+// Rounds count from 0.
+pub fn Tune.strain_in(self, round: Size) -> Strain { round % @strains.size }
+
+// The strains all have as many steps, and so one meter.
+pub fn Tune.meter(self) -> Meter { phrases.of(@strains[0]).meter }
 
 pub type Problem =
   | bad_row(rows.Problem)

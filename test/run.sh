@@ -10,6 +10,10 @@ grep -q 'call    E4  G4  B4  E5' story
 cmp dance.wav printed.wav
 cmp story told
 
+# So does that row as two strains.
+"$PROGRAM" '1346 / 1346' --scale ember -o twice.wav > /dev/null
+cmp dance.wav twice.wav
+
 # Standard output has other names too.
 "$PROGRAM" 1346 --scale ember -o /dev/stdout 2> told | cat > piped.wav
 cmp dance.wav piped.wav
