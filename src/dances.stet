@@ -6,7 +6,7 @@ import ./parts
 import ./phrases { Phrase, Tone, steps_in }
 import ./rows { Row }
 import ./score { Breath, Dance, Note, Scene }
-import ./tunes { Tune }
+import ./tunes { Strain, Tune }
 import ./tuning { Scale, Way, root_pipe }
 import ./village { Player, villagers }
 
@@ -115,14 +115,40 @@ spec fn can_go_on(breaths: [Breath], tune: Tune, step_ms: Int, steps: Int) -> Bo
     and every done in breaths { rules.keeps_pace(done, step_ms, steps * step_ms) }
 }
 
+// The rounds would end before this strain has had one.
+pub data Unheard { strain: Strain, rounds: Int }
+
+pub Unheard is Shown {
+  fn text(self) -> LogLine {
+    "strain {tunes.letter(@strain)} is never reached, since he bears only {@rounds} rounds"
+  }
+}
+
+fn check_all_heard(tune: Tune, rounds: Size) {
+  heard = tune.order.first_items(rounds)
+  for strain in 0..tune.strains.size {
+    if not heard.has(strain) { fail Unheard { strain, rounds } }
+  }
+}
+
 // A round is one breath out and one breath in. Rounds go on until he can bear no more, or until
 // the whole village has joined, which nobody could sleep through.
 pub fn compose(tune: Tune, scale: Scale, sleep: Sleep) -> Dance {
-  claim result.scale == scale and result.breaths.size >= 2
-  claim ending.ends_at_home(result.breaths[result.breaths.size - 1], scale)
-  claim rules.never_slows(result.breaths)
-  claim any rounds in 1..=9 { rules.runs_its_course(result.breaths, rounds) }
-  claim every breath in result.breaths { rules.carries_strain(breath, tune) }
+  claim if succeeds { result.scale == scale and result.breaths.size >= 2 }
+  claim if succeeds {
+    ending.ends_at_home(result.breaths[result.breaths.size - 1], scale)
+  }
+
+  claim if succeeds { rules.never_slows(result.breaths) }
+  claim if succeeds {
+    any rounds in 1..=9 { rules.runs_its_course(result.breaths, rounds) }
+  }
+
+  claim if succeeds {
+    every breath in result.breaths { rules.carries_strain(breath, tune) }
+  }
+
+  claim if tune.strains.size == 1 { succeeds }
 
   var sleeper = Giant(sleep), players = List<Player>()
   var breaths: List<Breath> = [snoring(:inward), snoring(:outward), snoring(:inward)]
@@ -147,6 +173,8 @@ pub fn compose(tune: Tune, scale: Scale, sleep: Sleep) -> Dance {
       breaths.push(breath)
     }
   }
+
+  check_all_heard(tune, players.size)
 
   sleeper.startle()
   last_phrase = phrases.of(tune.strains[tune.strain_in(players.size - 1)])

@@ -145,3 +145,36 @@ test "a strain that's played in place of another makes its own racket" {
 }
 
 expect round_count("1....... / 12345678", :light) < round_count("1.......", :light)
+
+test "a strain is refused just if it comes after the last round" {
+  sleep = each(Sleep.all)
+  before = each(1..9)
+  tune = tunes.parse("1346-54. / 8767 6-4.", "A".repeat(before) + "B")
+  rounds = round_count("1346-54.", sleep)
+  if before < rounds {
+    expect rounds_of(compose(tune, :barley, sleep))[2 * before].scene is :round(_, 1, _)
+  } else {
+    expect compose(tune, :barley, sleep) fails Unheard { strain: 1, rounds }
+  }
+}
+
+test "of the strains that are never reached, the first by letter is named" {
+  tune = tunes.parse("1/2/3/4", "CCCCCCDBA")
+  expect compose(tune, :barley, :light) fails Unheard { strain: 0, .. }
+}
+
+// The quiet rounds let more players in than the noisy strain would have.
+test "a noisy strain after a quiet one stays well clear of the shortest step" {
+  size = each(8, 9, 12, 32)
+  text = "1" + ".".repeat(size - 1) + "/1" + each("1", "-").repeat(size - 1)
+  quiet_rounds = each(1..9)
+  tune = tunes.parse(text, "A".repeat(quiet_rounds) + "B".repeat(9 - quiet_rounds))
+  dance = compose(tune, :barley, each(Sleep.all)) catch Unheard { rounds, .. } {
+    expect 5 <= rounds <= quiet_rounds
+    return
+  }
+
+  expect rounds_of(dance).size >= 2 * 5
+  paces = dance.breaths.filter_map(breath => breath.scene.step_ms())
+  expect paces.all(step_ms => step_ms >= 3 * shortest_step_ms)
+}

@@ -7,6 +7,7 @@ import ./giant { Sleep }
 import ./picture
 import ./recording
 import ./reed
+import ./score { Dance }
 import ./seeds
 import ./story
 import ./tunes { Tune }
@@ -24,6 +25,7 @@ Word is cli.Cli { signs as "ROW", dashes as "--" }
 data Options {
   words: List<Word>,
   seed: Int?,             // let this number choose the row (with neither, chance chooses)
+  order: Text?,           // which strain each round plays, as in AABB, in place of each in turn
   scale: Scale?,          // how the pipes are tuned, in place of barley or the seed's choice
   sleep: Sleep = :sound,  // how well the giant sleeps
   out: cli.FileOrDash?,   // where the sound goes, in place of dance.wav
@@ -31,7 +33,11 @@ data Options {
 } where typed_row(words) is none or seed is none, "give a row or a seed, but not both"
 
 Options is cli.Cli {
-  seed as "--seed", scale as "--scale", sleep as "--sleep", out as "-o --out"
+  seed as "--seed",
+  order as "--order LETTERS",
+  scale as "--scale",
+  sleep as "--sleep",
+  out as "-o --out"
 }
 
 // No row starts with a hold, so a -- before the row isn't part of it.
@@ -43,12 +49,12 @@ fn typed_row(words: [Word]) -> Text? {
 // The tune and the scale, and the seed that chose them if the user typed no row.
 fn chosen(options: Options) -> (Tune, Scale, Int?) {
   if typed_row(options.words) is some(typed) {
-    return (tunes.parse(typed), options.scale else :barley, none)
+    return (tunes.parse(typed, options.order), options.scale else :barley, none)
   }
 
   seed = options.seed else Random.below(100_000)
   choice = seeds.choose(seed)
-  (tunes.of([choice.row]), options.scale else choice.scale, seed)
+  (tunes.of([choice.row], options.order), options.scale else choice.scale, seed)
 }
 
 // Whether two outputs lead to one file, by whatever names. None is standard output.
@@ -89,7 +95,7 @@ fn save_picture(drawing: Str, path: Path, sound_path: Path?) {
   io.save_or_print(path, add => add(drawing))
 }
 
-fn perform(tune: Tune, scale: Scale, seed: Int?, options: Options) {
+fn perform(tune: Tune, dance: Dance, seed: Int?, options: Options) {
   // Only the story says how to make this dance again, so it's owed even if something then fails.
   claim after io.save_or_print(_, _) returned _ { tell called }
 
@@ -100,13 +106,12 @@ fn perform(tune: Tune, scale: Scale, seed: Int?, options: Options) {
   // Saving replaces a file, which then no longer looks like the stream that was sent to it.
   story_stream = free_stream(outputs)
 
-  dance = dances.compose(tune, scale, options.sleep)
   sound = wav.encode(recording.record(dance), reed.frames_per_second)
   io.save_or_print(sound_path, add => add(sound))
 
   told = story.tell(tune, seed, dance)
   if options.picture is some(file) {
-    drawing = picture.draw(dance, story.title(tune, seed, scale))
+    drawing = picture.draw(dance, story.title(tune, seed, dance.scale))
     save_picture(drawing, file.path(), sound_path) catch e {
       tell(told, story_stream)
       fail e
@@ -122,6 +127,10 @@ fn main() -> u8 {
     return cli.report(cli.invalid("reeds", problem.text()))
   }
 
-  perform(tune, scale, seed, options) catch e { return io.report(1, "reeds: {e}") }
+  dance = dances.compose(tune, scale, options.sleep) catch unheard {
+    return cli.report(cli.invalid("reeds", unheard.text()))
+  }
+
+  perform(tune, dance, seed, options) catch e { return io.report(1, "reeds: {e}") }
   0
 }

@@ -206,3 +206,115 @@ test "a strain that's empty or of another length is refused by name" with scenar
       == "reeds: a row has only the pipes 1 to 8, - to hold and . to rest (see --help)\n"
   })
 }
+
+test "the rounds follow the order, and start it again" with scenarios {
+  with_tool(() => {
+    expect run_command(
+      "'468 76- | 543 1-- / 8.8 6.6 | 4.3 1. / 1-3 4-6' --order baac --scale ember --sleep deep"
+    )
+      == CommandResult {
+        stdout: """
+          A harvest jig in the ember scale
+
+          row A   4   6   8   7   6   -   5   4   3   1   -   -
+          call    B4  E5  G5  F#5 E5  -   C5  B4  G4  E4  -   -
+          answer  F#4 D#4 B3  C4  D#4 -   A4  F#4 B4  D#5 -   -
+
+          row B   8   .   8   6   .   6   4   .   3   1   .
+          call    G5  .   G5  E5  .   E5  B4  .   G4  E4  .
+          answer  B3  .   B3  D#4 .   D#4 F#4 .   B4  D#5 .
+
+          row C   1   -   3   4   -   6
+          call    E4  -   G4  B4  -   E5
+          answer  D#5 -   B4  F#4 -   D#4
+
+          0:00  The giant snores.
+          0:06  Enter the piper for strain B, at 74 beats a minute.
+          0:12  Enter the drone for strain A, at 75 beats a minute.
+          0:18  Enter the piper's twin for strain A, at 80 beats a minute.
+          0:24  Enter the reapers for strain C, at 87 beats a minute.
+          0:30  Enter the oxherd for strain B, at 97 beats a minute.
+          0:34  Enter the children for strain A, at 106 beats a minute.
+          0:39  Enter the threshers for strain A, at 118 beats a minute.
+          0:43  Enter the miller for strain C, at 130 beats a minute.
+          0:46  Enter the larks for strain B, at 145 beats a minute.
+          0:50  He stirs and pants, and the dance races.
+          0:57  He draws one enormous breath, and holds it.
+          1:03  He sighs, and the whole village plays the last chord.
+          1:13  He sleeps on.
+
+          """,
+      }
+  })
+}
+
+test "a strain may wait until late in the dance" with scenarios {
+  with_tool(() => {
+    expect run_command("'1346-54. / 8767 6-4.' --order AAAAAAB") == CommandResult {
+      stdout: """
+        A harvest reel in the barley scale
+
+        row A   1   3   4   6   -   5   4   .
+        call    D4  F#4 A4  D5  -   B4  A4  .
+        answer  C#5 A4  E4  C#4 -   F#4 E4  .
+
+        row B   8   7   6   7   6   -   4   .
+        call    F#5 E5  D5  E5  D5  -   A4  .
+        answer  A3  B3  C#4 B3  C#4 -   E4  .
+
+        0:00  The giant snores.
+        0:06  Enter the piper for strain A, at 111 beats a minute.
+        0:10  Enter the drone for strain A, at 115 beats a minute.
+        0:14  Enter the piper's twin for strain A, at 125 beats a minute.
+        0:18  Enter the reapers for strain A, at 138 beats a minute.
+        0:21  Enter the oxherd for strain A, at 161 beats a minute.
+        0:24  Enter the children for strain A, at 187 beats a minute.
+        0:26  Enter the threshers for strain B, at 214 beats a minute.
+        0:29  Enter the miller for strain A, at 245 beats a minute.
+        0:30  He stirs and pants, and the dance races.
+        0:35  He draws one enormous breath, and holds it.
+        0:41  He sighs, and the whole village plays the last chord.
+        0:51  He sleeps on.
+
+        """,
+    }
+  })
+}
+
+test "a single row is told without letters, even with an order" with scenarios {
+  with_tool(() => {
+    expect run_command("1346-54. --order AA") == CommandResult {
+      stdout: """
+        A harvest reel in the barley scale
+
+        row     1   3   4   6   -   5   4   .
+        call    D4  F#4 A4  D5  -   B4  A4  .
+        answer  C#5 A4  E4  C#4 -   F#4 E4  .
+
+        0:00  The giant snores.
+        0:06  Enter the piper, at 111 beats a minute.
+        0:10  Enter the drone, at 115 beats a minute.
+        0:14  Enter the piper's twin, at 125 beats a minute.
+        0:18  Enter the reapers, at 138 beats a minute.
+        0:21  Enter the oxherd, at 161 beats a minute.
+        0:24  Enter the children, at 187 beats a minute.
+        0:26  Enter the threshers, at 214 beats a minute.
+        0:29  Enter the miller, at 245 beats a minute.
+        0:30  He stirs and pants, and the dance races.
+        0:35  He draws one enormous breath, and holds it.
+        0:41  He sighs, and the whole village plays the last chord.
+        0:51  He sleeps on.
+
+        """,
+    }
+  })
+}
+
+test "a strain that's left out or never reached is refused by name" with scenarios {
+  with_tool(() => {
+    expect refusal_of("'1346-54. / 8767 6-4.' --order AAAAAAB --sleep light")
+      == "reeds: strain B is never reached, since he bears only 5 rounds (see --help)\n"
+    expect refusal_of("1 / 2 / 3 --order ab").contains("strain C")
+    expect refusal_of("--seed 7 --order AB").contains("one of the tune's strains")
+  })
+}

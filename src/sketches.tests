@@ -1,9 +1,10 @@
 // Makes tunes for the tests out of generated values, since generated rows are seldom of one length.
+import random
 import ./phrases
 import ./rows { Row }
 import ./tunes { Strains, Tune }
 
-pub data Sketch { rows: Strains }
+pub data Sketch { rows: Strains, order_seed: Int }
 
 // A row of another length is cut or repeated to the size of the first.
 fn Sketch.strains(self) -> List<Row> {
@@ -15,7 +16,24 @@ fn Sketch.strains(self) -> List<Row> {
   })
 }
 
-// The row that a round should play.
-pub fn Sketch.row_in(self, round: Int) -> Row { @strains()[round % @rows.size] }
+// Any order that names every strain within five rounds, which even a light sleeper bears.
+fn Sketch.order(self) -> List<Int> {
+  var rng = random.new(@order_seed)
+  var order = List.filled_by(rng.between(@rows.size, 9), at => {
+    if at < @rows.size { at } else { rng.below(@rows.size) }
+  })
 
-pub fn Sketch.tune(self) -> Tune { tunes.of(@strains()) }
+  early = min(order.size, 5)
+  rng.shuffle(edit order[..early])
+  order
+}
+
+// The row that a round should play.
+pub fn Sketch.row_in(self, round: Int) -> Row {
+  order = @order()
+  @strains()[order[round % order.size]]
+}
+
+pub fn Sketch.tune(self) -> Tune {
+  tunes.of(@strains(), @order().map(strain => "ABCD"[strain..strain + 1]).join(""))
+}

@@ -1,5 +1,5 @@
-fn refusal(text: Str) -> Text {
-  _ = parse(text) catch problem { return "{problem}" }
+fn refusal(text: Str, letters: Str? = none) -> Text {
+  _ = parse(text, letters) catch problem { return "{problem}" }
   "accepted"
 }
 
@@ -49,4 +49,27 @@ test "the first strain at fault is named, whatever is wrong with the later ones"
   expect refusal("1/1/{fault}/{later}").starts_with("strain C")
   expect refusal("1/1/1/{fault}/{later}").starts_with("strain D")
   expect refusal("/{later}") == "strain A: a row starts with a pipe, from 1 to 8"
+}
+
+expect parse("1/2/3").order == [0, 1, 2]
+expect parse("1/2/3/4", "dAaBCcbDd").order == [3, 0, 0, 1, 2, 2, 1, 3, 3]
+
+test "the order starts again when it runs out" {
+  tune = parse("1/2/3", "baac")
+  expect List.filled_by(9, round => tune.strain_in(round)) == [1, 0, 0, 2, 1, 0, 0, 2, 1]
+}
+
+test "an order names every strain" {
+  expect refusal("1/2/3/4", "DDA") == "the order leaves out strain B"
+  expect parse("1/2", each("A", "AC", "a2")) fails :left_out(1)
+  expect parse("1", each("", "B")) fails :left_out(0)
+  expect parse("1/2/9", "AC") fails :left_out(1)
+  expect parse("1/9/3", "AB") fails :bad_strain(1, _)
+}
+
+test "an order has at most nine letters, and nothing but the tune's" {
+  expect parse(
+    "1/2",
+    each("ABC", "ABE", "A B", "AB1", "AB`", "AB@", "ABé", "ABABABABAB"),
+  ) fails :bad_order
 }
