@@ -10,13 +10,15 @@ import ./reed
 import ./score { Dance }
 import ./seeds
 import ./story
-import ./tunes { Tune }
+import ./tunes { StrainCount, Tune }
 import ./tuning { Scale }
 import ./wav
 
 // A bare -- ends the options, but in a row it's also two holds.
 type Word =
-  | signs(Text)  // pipes 1 to 8, with - to hold and . to rest, in quotes if spaced: "1346 -54."
+  // pipes 1 to 8, with - to hold and . to rest, in quotes if spaced: "1346 -54."
+  // A / separates up to four strains of one length, A to D: "1346-54. / 8767 6-4."
+  | signs(Text)
   | dashes
 
 Word is cli.Cli { signs as "ROW", dashes as "--" }
@@ -25,15 +27,19 @@ Word is cli.Cli { signs as "ROW", dashes as "--" }
 data Options {
   words: List<Word>,
   seed: Int?,             // let this number choose the row (with neither, chance chooses)
+  strains: StrainCount?,  // how many strains the seed or chance writes, in place of one
   order: Text?,           // which strain each round plays, as in AABB, in place of each in turn
   scale: Scale?,          // how the pipes are tuned, in place of barley or the seed's choice
   sleep: Sleep = :sound,  // how well the giant sleeps
   out: cli.FileOrDash?,   // where the sound goes, in place of dance.wav
   picture: cli.File?,     // also draw the dance, as an SVG
-} where typed_row(words) is none or seed is none, "give a row or a seed, but not both"
+}
+  where typed_row(words) is none or seed is none, "give a row or a seed, but not both",
+    typed_row(words) is none or strains is none, "give a row or --strains, but not both"
 
 Options is cli.Cli {
   seed as "--seed",
+  strains as "--strains",
   order as "--order LETTERS",
   scale as "--scale",
   sleep as "--sleep",
@@ -53,8 +59,8 @@ fn chosen(options: Options) -> (Tune, Scale, Int?) {
   }
 
   seed = options.seed else Random.below(100_000)
-  choice = seeds.choose(seed)
-  (tunes.of([choice.row], options.order), options.scale else choice.scale, seed)
+  choice = seeds.choose(seed, options.strains else 1)
+  (tunes.of(choice.strains, options.order), options.scale else choice.scale, seed)
 }
 
 // Whether two outputs lead to one file, by whatever names. None is standard output.

@@ -71,7 +71,7 @@ test "spaces outside quotes never change a row" {
 
 test "a -- before the row only ends the options" {
   expect row_of(["--", "13", "--", "54"]) == rows.parse("13--54")
-  expect row_of(["--seed", "7", "--"]) == seeds.choose(7).row
+  expect row_of(["--seed", "7", "--"]) == seeds.choose(7).strains[0]
 }
 
 test "a bad row is refused" with scenarios {
@@ -316,5 +316,22 @@ test "a strain that's left out or never reached is refused by name" with scenari
       == "reeds: strain B is never reached, since he bears only 5 rounds (see --help)\n"
     expect refusal_of("1 / 2 / 3 --order ab").contains("strain C")
     expect refusal_of("--seed 7 --order AB").contains("one of the tune's strains")
+  })
+}
+
+test "a seed writes several strains, which follow the order" with scenarios {
+  with_tool(() => {
+    told = run_command("--seed 7 --strains 3 --order cab --sleep light").stdout
+    expect told.count("\nrow ") == 3 and told.contains("Enter the piper for strain C, at ")
+  })
+}
+
+test "--strains is from 1 to 4, and only for a seed or chance" with scenarios {
+  with_tool(() => {
+    for arguments in ["--strains 0", "--strains 5", "13 --strains 1", "13 / 46 --strains 2"] {
+      expect refusal_of(arguments).contains("--strains")
+    }
+
+    expect refusal_of("--strains 3 --order AC").contains("strain B")
   })
 }

@@ -1,11 +1,12 @@
-// Lets a seed choose the row and the scale.
+// Lets a seed choose the strains and the scale.
 import random { Rng }
 import ./rows { Row, RowPipe, Step }
+import ./tunes { StrainCount, Strains }
 import ./tuning { Scale, chord_pipes }
 
-pub data Choice { row: Row, scale: Scale }
+pub data Choice { strains: Strains, scale: Scale }
 
-// A row is four figures, and each x in a figure's rhythm is a pipe.
+// A strain is four figures, and each x in a figure's rhythm is a pipe.
 const reel_figures: [Str; 6] = ["xxxx", "xxxx", "x-xx", "xxx-", "x.xx", "xx.x"]
 const reel_closes: [Str; 3] = ["xxx-", "x-x-", "x.x-"]
 const jig_figures: [Str; 4] = ["xxx", "xxx", "x-x", "x.x"]
@@ -51,7 +52,7 @@ fn last_pipe(steps: [Step]) -> RowPipe {
 }
 
 // The opening figure comes back before the close, so that the tune sticks in the ear.
-fn tune(edit rng: Rng, figures: [Str], closes: [Str]) -> List<Step> {
+fn strain(edit rng: Rng, figures: [Str], closes: [Str]) -> List<Step> {
   start = rng.between(1, 8)
   opening_rhythm = pick(edit rng, figures)
   middle_rhythm = pick(edit rng, figures)
@@ -63,18 +64,29 @@ fn tune(edit rng: Rng, figures: [Str], closes: [Str]) -> List<Step> {
   opening + middle + opening + close
 }
 
-pub fn choose(seed: Int) -> Choice {
-  var rng = random.new(seed)
+// A strain that only circles a few pipes is dull.
+fn is_dull(steps: [Step]) -> Bool { Set.of(pipes_of(steps)).size < 5 }
+
+// Each strain is drawn after those before it, so asking for more changes none of them.
+pub fn choose(seed: Int, count: StrainCount = 1) -> Choice {
+  var rng = random.new(seed), strains = List<Row>()
   scale = pick(edit rng, Scale.all)
   is_jig = rng.chance(0.4)
-  loop {
-    steps = if is_jig {
-      tune(edit rng, jig_figures, jig_closes)
+  while strains.size < count {
+    var steps = if is_jig {
+      strain(edit rng, jig_figures, jig_closes)
     } else {
-      tune(edit rng, reel_figures, reel_closes)
+      strain(edit rng, reel_figures, reel_closes)
     }
 
-    // A tune that only circles a few pipes is dull.
-    if Set.of(pipes_of(steps)).size >= 5 { return Choice { row: steps, scale } }
+    // The strains share A's close, which is its last quarter.
+    if strains.first() is some(first) {
+      close = 3 * first.size / 4
+      steps = steps[..close] + first[close..]
+    }
+
+    if not is_dull(steps) and not strains.has(steps) { strains.push(steps) }
   }
+
+  Choice { strains, scale }
 }

@@ -8,6 +8,8 @@ const max_order = 9
 // Strain A is 0.
 pub type Strain = Int where 0 <= it < max_strains
 
+pub type StrainCount = Int where 1 <= it <= max_strains
+
 pub fn letter(strain: Strain) -> Char { Char(u8(Int('A') + strain)) }
 
 pub type Strains = List<Row> where 1 <= it.size <= max_strains

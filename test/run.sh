@@ -27,6 +27,13 @@ cmp dance.wav both
 cmp chance.wav seed.wav
 cmp chance.wav row.wav
 
+# So do several strains, in the same order.
+"$PROGRAM" --scale rye --strains 4 --order dbacb -o chance.wav > story
+"$PROGRAM" --scale rye --strains 4 --order dbacb -o seed.wav --seed "$(sed -n 's/.*from seed //p' story)" > /dev/null
+"$PROGRAM" --scale rye --order dbacb -o row.wav "$(sed -n 's/^row [A-D]//p' story | paste -s -d /)" > /dev/null
+cmp chance.wav seed.wav
+cmp chance.wav row.wav
+
 code=0
 "$PROGRAM" 9 2> complaint || code=$?
 test "$code" = 2
