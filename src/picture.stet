@@ -3,6 +3,7 @@ import markup
 import random
 import ./air { Air }
 import ./score { Breath, Dance, Note }
+import ./tunes
 import ./tuning { Scale, Way }
 
 const giant: Html = embed "giant.svg"
@@ -65,12 +66,17 @@ fn sky_of_notes(dance: Dance) -> List<Html> {
 
 // Names each newcomer, and hangs the moon in the silence of the held breath.
 fn landmarks(dance: Dance) -> List<Html> {
+  has_strains = dance.breaths.any(breath => breath.scene is :round(_, strain, _) and strain > 0)
+
+  // With their letters, the names reach further under each other, so their two lines move apart.
+  upper_line = if has_strains { 120 } else { 124 }
   var marks = List<Html>()
   for at, breath in dance.breaths {
     x = x_at(dance.start_ms(at), dance).to_fixed(1)
-    if breath.scene is :round(newcomer, _, _) and breath.way is :outward {
-      y = if Int(newcomer) % 2 == 0 { 140 } else { 124 }
-      marks.push("<text x='{x}' y='{y}'>{newcomer.name}</text>")
+    if breath.scene is :round(newcomer, strain, _) and breath.way is :outward {
+      y = if Int(newcomer) % 2 == 0 { 140 } else { upper_line }
+      letter = if has_strains { " {tunes.letter(strain)}" } else { "" }
+      marks.push("<text x='{x}' y='{y}'>{newcomer.name}{letter}</text>")
     } else if breath.scene is :gasp {
       still_ms = dance.start_ms(at) + breath.blow_ms + breath.still_ms / 2
       moon_x = x_at(still_ms, dance).to_fixed(1)
