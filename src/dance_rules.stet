@@ -58,6 +58,7 @@ pub spec fn carries_row(breath: Breath, row: Row) -> Bool {
 
 // A round's breath carries the strain that its scene names.
 pub spec fn carries_strain(breath: Breath, tune: Tune) -> Bool {
+  opaque
   :round(_, strain, _) = breath.scene else return true
   strain < tune.strains.size and carries_row(breath, tune.strains[strain])
 }
@@ -85,22 +86,63 @@ pub spec fn has_players(notes: [Note], players: [Player]) -> Bool {
     }
 }
 
-// Rounds count from 0, and each has one more player than the last.
-pub spec fn is_round(breath: Breath, round: Int, way: Way) -> Bool {
+// Rounds count from 0, and each has one more player than the last, and the next strain in the
+// order.
+pub spec fn is_round(breath: Breath, tune: Tune, round: Int, way: Way) -> Bool {
+  opaque
   0 <= round < villagers.size
     and (breath.scene is :round(newcomer, _, _) and newcomer == villagers[round])
+    and (breath.scene is :round(_, strain, _) and strain == tune.order[round % tune.order.size])
     and breath.way == way
     and has_players(breath.notes, villagers[..round + 1])
 }
 
 // After three snores come this many rounds, each a call and then its answer.
-pub spec fn begins_with_rounds(breaths: [Breath], rounds: Int) -> Bool {
+pub spec fn begins_with_rounds(breaths: [Breath], tune: Tune, rounds: Int) -> Bool {
   0 <= rounds
     and breaths.size >= 3 + 2 * rounds
     and every at in 0..3 { breaths[at].scene is :snoring }
     and every at in 3..3 + 2 * rounds {
-      is_round(breaths[at], (at - 3) / 2, if at % 2 == 1 { :outward } else { :inward })
+      is_round(breaths[at], tune, (at - 3) / 2, if at % 2 == 1 { :outward } else { :inward })
     }
+}
+
+// All of this row goes out as a call at this breath and comes home in the next, before any panting.
+pub spec fn is_heard_at(breaths: [Breath], row: Row, call: Int) -> Bool {
+  0 <= call < breaths.size - 1
+    and (breaths[call].way is :outward and carries_row(breaths[call], row))
+    and (breaths[call + 1].way is :inward and carries_row(breaths[call + 1], row))
+    and every at in 0..call { breaths[at].scene is not :panting(_) }
+}
+
+pub spec fn all_are_heard(breaths: [Breath], tune: Tune) -> Bool {
+  opaque
+  every strain in 0..tune.strains.size {
+    any call in 0..breaths.size { is_heard_at(breaths, tune.strains[strain], call) }
+  }
+}
+
+// The order gives every strain a turn in this many rounds.
+pub spec fn names_all_within(tune: Tune, rounds: Int) -> Bool {
+  every strain in 0..tune.strains.size { tune.order.find(strain) is some(round) and round < rounds }
+}
+
+pub proof fn named_are_heard(breaths: [Breath], tune: Tune, rounds: Int) {
+  require begins_with_rounds(breaths, tune, rounds), names_all_within(tune, rounds)
+  require every breath in breaths { carries_strain(breath, tune) }
+  claim all_are_heard(breaths, tune)
+
+  prove every strain in 0..tune.strains.size {
+    any call in 0..breaths.size { is_heard_at(breaths, tune.strains[strain], call) }
+  } by {
+    if tune.order.find(strain) is some(round) {
+      call = 3 + 2 * round
+      prove round % tune.order.size == round
+      prove is_round(breaths[call], tune, round, :outward)
+      prove is_round(breaths[call + 1], tune, round, :inward)
+      prove is_heard_at(breaths, tune.strains[strain], call)
+    }
+  }
 }
 
 // The first round's step is 270 ms, so this is at least twice its pace.
@@ -113,11 +155,11 @@ spec fn is_held(breath: Breath) -> Bool {
 }
 
 // He pants from the end of the rounds until the held breath, which is his last but one.
-pub spec fn runs_its_course(breaths: [Breath], rounds: Int) -> Bool {
+pub spec fn runs_its_course(breaths: [Breath], tune: Tune, rounds: Int) -> Bool {
   held = breaths.size - 2
   1 <= rounds
     and 3 + 2 * rounds < held
-    and begins_with_rounds(breaths, rounds)
+    and begins_with_rounds(breaths, tune, rounds)
     and breaths[3].scene is :round(:piper, _, 270)
     and every at in 3 + 2 * rounds..held { is_racing(breaths[at]) }
     and is_held(breaths[held])

@@ -125,6 +125,8 @@ pub Unheard is Shown {
 }
 
 fn check_all_heard(tune: Tune, rounds: Size) {
+  claim succeeds == rules.names_all_within(tune, rounds)
+
   heard = tune.order.first_items(rounds)
   for strain in 0..tune.strains.size {
     if not heard.has(strain) { fail Unheard { strain, rounds } }
@@ -141,20 +143,21 @@ pub fn compose(tune: Tune, scale: Scale, sleep: Sleep) -> Dance {
 
   claim if succeeds { rules.never_slows(result.breaths) }
   claim if succeeds {
-    any rounds in 1..=9 { rules.runs_its_course(result.breaths, rounds) }
+    any rounds in 1..=9 { rules.runs_its_course(result.breaths, tune, rounds) }
   }
 
   claim if succeeds {
     every breath in result.breaths { rules.carries_strain(breath, tune) }
   }
 
+  claim if succeeds { rules.all_are_heard(result.breaths, tune) }
   claim if tune.strains.size == 1 { succeeds }
 
   var sleeper = Giant(sleep), players = List<Player>()
   var breaths: List<Breath> = [snoring(:inward), snoring(:outward), snoring(:inward)]
   for round, newcomer in villagers {
     invariant players == villagers[..round]
-    invariant breaths.size == 3 + 2 * round and rules.begins_with_rounds(breaths, round)
+    invariant breaths.size == 3 + 2 * round and rules.begins_with_rounds(breaths, tune, round)
     invariant can_go_on(breaths, tune, sleeper.step_ms(), steps_in(tune.strains[0]))
 
     if sleeper.is_waking() { break }
@@ -169,7 +172,7 @@ pub fn compose(tune: Tune, scale: Scale, sleep: Sleep) -> Dance {
       sleeper.hear(giant.racket(breath))
       if way is :inward and sleeper.is_snoring() { breath.notes.push(snore(breath.blow_ms / 3)) }
       prove rules.carries_strain(breath, tune)
-      prove rules.is_round(breath, round, way)
+      prove rules.is_round(breath, tune, round, way)
       breaths.push(breath)
     }
   }
@@ -182,7 +185,7 @@ pub fn compose(tune: Tune, scale: Scale, sleep: Sleep) -> Dance {
   spec beat = last_phrase.meter.steps_per_beat
   for number, beats in pants {
     invariant sleeper.is_waking() and breaths.size == first_pant + number
-    invariant rules.begins_with_rounds(breaths, players.size)
+    invariant rules.begins_with_rounds(breaths, tune, players.size)
     invariant every at in first_pant..breaths.size { rules.is_racing(breaths[at]) }
     invariant can_go_on(breaths, tune, sleeper.step_ms(), (pants.get(number) else 1) * beat)
 
@@ -194,6 +197,7 @@ pub fn compose(tune: Tune, scale: Scale, sleep: Sleep) -> Dance {
 
   breaths.push(ending.gasp(players, scale))
   breaths.push(ending.sigh(scale))
-  prove rules.runs_its_course(breaths, players.size)
+  prove rules.runs_its_course(breaths, tune, players.size)
+  prove rules.all_are_heard(breaths, tune) by { rules.named_are_heard(breaths, tune, players.size) }
   Dance { scale, breaths }
 }

@@ -37,12 +37,14 @@ spec fn is_playable(signs: [u8]) -> Bool {
     and every sign in signs { sign is '1'..='8' | '-' | '.' }
 }
 
+pub spec fn spells_row(text: Str, row: Row) -> Bool {
+  spells(text.bytes.filter(sign => not is_spacing(sign)), row)
+}
+
 // Spaces, commas and bar lines are only there for the reader.
 pub fn parse(text: Str) -> Row {
   claim succeeds == is_playable(text.bytes.filter(sign => not is_spacing(sign)))
-  claim if succeeds {
-    spells(text.bytes.filter(sign => not is_spacing(sign)), result)
-  }
+  claim if succeeds { spells_row(text, result) }
 
   var steps = List<Step>()
   for sign in text.bytes {

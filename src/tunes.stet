@@ -74,8 +74,37 @@ fn read_order(letters: Str, strain_count: Int) -> Order {
   Order.of(order) else fail Problem.bad_order
 }
 
+spec fn stands_for(sign: u8, strain: Int) -> Bool {
+  Int(sign) == Int('A') + strain or Int(sign) == Int('a') + strain
+}
+
+// One to nine letters, which name every strain and no other.
+spec fn is_order(signs: [u8], strain_count: Int) -> Bool {
+  1 <= signs.size <= 9
+    and every sign in signs {
+      any strain in 0..strain_count { stands_for(sign, strain) }
+    }
+    and every strain in 0..strain_count {
+      any sign in signs { stands_for(sign, strain) }
+    }
+}
+
+spec fn keeps_order(tune: Tune, letters: Str?) -> Bool {
+  if letters is some(typed) {
+    tune.order.size == typed.size
+      and every at, strain in tune.order { stands_for(typed.bytes[at], strain) }
+  } else {
+    tune.order.size == tune.strains.size and every at, strain in tune.order { strain == at }
+  }
+}
+
 // `letters` is the order as it was typed. Without it, each strain comes once, from A.
 pub fn of(strains: Strains, letters: Str? = none) -> Tune {
+  claim succeeds
+    == (every row in strains { steps_in(row) == steps_in(strains[0]) }
+      and (letters is not some(typed) or is_order(typed.bytes, strains.size)))
+  claim if succeeds { result.strains == strains and keeps_order(result, letters) }
+
   for strain in 0..strains.size { check(strains, strain, letters) }
   order: Order = if letters is some(typed) {
     read_order(typed, strains.size)
@@ -87,6 +116,12 @@ pub fn of(strains: Strains, letters: Str? = none) -> Tune {
 }
 
 pub fn parse(text: Str, letters: Str? = none) -> Tune {
+  claim if succeeds { keeps_order(result, letters) }
+  claim if succeeds {
+    result.strains.size == text.split('/').list().size
+      and every at, typed in text.split('/').list() { rows.spells_row(typed, result.strains[at]) }
+  }
+
   var strains = List<Row>()
   for typed in text.split('/') {
     strain = Strain.of(strains.size) else fail Problem.too_many_strains
