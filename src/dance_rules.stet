@@ -127,6 +127,10 @@ pub spec fn names_all_within(tune: Tune, rounds: Int) -> Bool {
   every strain in 0..tune.strains.size { tune.order.find(strain) is some(round) and round < rounds }
 }
 
+pub proof fn plain_orders_are_prompt(tune: Tune) {
+  claim if tune.strains.size == 1 or tune.has_default_order() { names_all_within(tune, 4) }
+}
+
 pub proof fn named_are_heard(breaths: [Breath], tune: Tune, rounds: Int) {
   require begins_with_rounds(breaths, tune, rounds), names_all_within(tune, rounds)
   require every breath in breaths { carries_strain(breath, tune) }

@@ -1,7 +1,7 @@
 // Turns a tune into a whole dance.
 import ./dance_rules as rules
 import ./ending
-import ./giant { Giant, Sleep }
+import ./giant { Giant, Sleep, open_ms }
 import ./parts
 import ./phrases { Phrase, Tone, steps_in }
 import ./rows { Row }
@@ -23,9 +23,16 @@ fn timed(player: Player, phrase: Phrase, step_ms: Size, blow_ms: Int) -> List<No
   claim every note in result { note.player == player and note.from < note.until }
   claim if phrase.is_whole() and villagers.has(player) { result.size > 0 }
   claim if player is :piper and phrase.is_whole() { sounds(result, phrase.tones, step_ms) }
+  claim if parts.is_quiet(player, phrase) { open_ms(result) <= blow_ms }
 
+  written = parts.of(player, phrase)
   var notes = List<Note>()
-  for at, note in parts.of(player, phrase) {
+  for at, note in written {
+    invariant if parts.is_quiet(player, phrase) {
+      open_ms(notes)
+        <= if at == 0 { 0 } else { min(written[at - 1].until * step_ms / 100, blow_ms) }
+    }
+
     invariant if phrase.is_whole() and villagers.has(player) and at > 0 { notes.size > 0 }
     invariant if player is :piper and phrase.is_whole() {
       sounds(notes, phrase.tones[..at], step_ms)
@@ -33,6 +40,12 @@ fn timed(player: Player, phrase: Phrase, step_ms: Size, blow_ms: Int) -> List<No
 
     from = note.from * step_ms / 100
     until = min(note.until * step_ms / 100, blow_ms)
+    prove if player is :piper and phrase.is_whole() {
+      from < until
+        and rules.opens_on(Note { ..note, from, until }, phrase.tones[at].from, step_ms)
+        and rules.closes_before(Note { ..note, from, until }, phrase.tones[at].until, step_ms)
+    }
+
     if from < until { notes.push(Note { ..note, from, until }) }
   }
 
@@ -64,6 +77,10 @@ fn danced(phrase: Phrase, players: [Player], scene: Scene, way: Way) -> Breath {
     }
   }
 
+  claim if players.all(player => parts.is_quiet(player, phrase)) {
+    open_ms(result.notes) <= players.size * result.blow_ms
+  }
+
   step_ms = scene.step_ms() else panic("only rounds and pants are danced")
   still_ms = step_ms / 3
   blow_ms = phrase.steps * step_ms - still_ms
@@ -74,6 +91,10 @@ fn danced(phrase: Phrase, players: [Player], scene: Scene, way: Way) -> Breath {
       if phrase.is_of(row) and place > 0 and players.is_prefix_of(villagers) {
         rules.plays_row(notes, row, step_ms)
       }
+    }
+
+    invariant if players.all(each => parts.is_quiet(each, phrase)) {
+      open_ms(notes) <= place * blow_ms
     }
 
     notes.append(timed(player, phrase, step_ms, blow_ms))
@@ -115,6 +136,26 @@ spec fn can_go_on(breaths: [Breath], tune: Tune, step_ms: Int, steps: Int) -> Bo
     and every done in breaths { rules.keeps_pace(done, step_ms, steps * step_ms) }
 }
 
+// The next breath may always be faster or shorter.
+proof fn may_hurry(done: [Breath], tune: Tune, step_ms: Int, steps: Int, faster: Int, fewer: Int) {
+  require can_go_on(done, tune, step_ms, steps), done.size > 3
+  require 0 <= faster <= step_ms, 0 <= fewer <= steps
+  claim can_go_on(done, tune, faster, fewer)
+
+  prove fewer * faster <= steps * step_ms
+}
+
+// After a breath that may come next, so may a faster one with as many steps.
+proof fn goes_on(done: [Breath], breath: Breath, tune: Tune, steps: Int, faster: Int) {
+  require breath.scene.step_ms() is some(step_ms)
+    and can_go_on(done, tune, step_ms, steps)
+    and breath.length_ms() == steps * step_ms
+    and 0 <= faster <= step_ms
+  require steps >= 0, breath.still_ms <= 750, rules.carries_strain(breath, tune)
+  require done.size > 3 or (done.size == 3 and breath.scene is :round(:piper, _, _))
+  claim can_go_on(done + [breath], tune, faster, steps)
+}
+
 // The rounds would end before this strain has had one.
 pub data Unheard { strain: Strain, rounds: Int }
 
@@ -151,12 +192,15 @@ pub fn compose(tune: Tune, scale: Scale, sleep: Sleep) -> Dance {
   }
 
   claim if succeeds { rules.all_are_heard(result.breaths, tune) }
-  claim if tune.strains.size == 1 { succeeds }
+
+  // Three villagers can't wake him, so a single row or the default order is never refused.
+  claim if tune.strains.size == 1 or tune.has_default_order() { succeeds }
 
   var sleeper = Giant(sleep), players = List<Player>()
   var breaths: List<Breath> = [snoring(:inward), snoring(:outward), snoring(:inward)]
   for round, newcomer in villagers {
     invariant players == villagers[..round]
+    invariant if round <= 3 { sleeper.stir <= 600 * round }
     invariant breaths.size == 3 + 2 * round and rules.begins_with_rounds(breaths, tune, round)
     invariant can_go_on(breaths, tune, sleeper.step_ms(), steps_in(tune.strains[0]))
 
@@ -173,16 +217,21 @@ pub fn compose(tune: Tune, scale: Scale, sleep: Sleep) -> Dance {
       if way is :inward and sleeper.is_snoring() { breath.notes.push(snore(breath.blow_ms / 3)) }
       prove rules.carries_strain(breath, tune)
       prove rules.is_round(breath, tune, round, way)
+      proof goes_on(breaths, breath, tune, phrase.steps, sleeper.step_ms())
       breaths.push(breath)
     }
   }
 
+  prove players.size >= 4
+  proof rules.plain_orders_are_prompt(tune)
   check_all_heard(tune, players.size)
 
+  spec last_pace = sleeper.step_ms()
   sleeper.startle()
   last_phrase = phrases.of(tune.strains[tune.strain_in(players.size - 1)])
   spec first_pant = 3 + 2 * players.size
   spec beat = last_phrase.meter.steps_per_beat
+  proof may_hurry(breaths, tune, last_pace, steps_in(tune.strains[0]), sleeper.step_ms(), 2 * beat)
   for number, beats in pants {
     invariant sleeper.is_waking() and breaths.size == first_pant + number
     invariant rules.begins_with_rounds(breaths, tune, players.size)
@@ -192,11 +241,17 @@ pub fn compose(tune: Tune, scale: Scale, sleep: Sleep) -> Dance {
     way: Way = if number % 2 == 0 { :outward } else { :inward }
     breath = danced(last_phrase.opening(beats), players, :panting(sleeper.step_ms()), way)
     sleeper.hear(giant.racket(breath) / 4)  // A pant is over too soon to stir him as much.
+    spec pace = sleeper.step_ms()
+    prove rules.is_racing(breath)
+    proof goes_on(breaths, breath, tune, beats * beat, pace)
     breaths.push(breath)
+    proof may_hurry(breaths, tune, pace, beats * beat, pace, (pants.get(number + 1) else 1) * beat)
   }
 
+  prove every done in breaths { done.still_ms <= 750 }
   breaths.push(ending.gasp(players, scale))
   breaths.push(ending.sigh(scale))
+  prove breaths[breaths.size - 1].still_ms <= 750
   prove rules.runs_its_course(breaths, tune, players.size)
   prove rules.all_are_heard(breaths, tune) by { rules.named_are_heard(breaths, tune, players.size) }
   Dance { scale, breaths }

@@ -1,5 +1,5 @@
 // How the racket stirs him, and how that quickens his breath.
-import ./score { Breath }
+import ./score { Breath, Note }
 
 // `bears` is how much racket he can sleep through, in all.
 pub table Sleep | bears: Int {
@@ -11,7 +11,7 @@ pub table Sleep | bears: Int {
 // The length of a step of the dance while nothing has stirred him.
 pub const slowest_step_ms = 270
 
-pub type Giant { sleep: Sleep, stir: Size = 0 }
+pub type Giant { sleep: Sleep, pub readonly stir: Size = 0 }
 
 pub fn Giant.new(sleep: Sleep) -> Giant { Giant { sleep } }
 
@@ -41,8 +41,12 @@ pub fn Giant.startle(edit self) {
   @stir = max(@stir, @sleep.bears)
 }
 
+pub spec fn open_ms(notes: [Note]) -> Int { notes.sum(note => note.until - note.from) }
+
 // How many pipes are open in a breath, on average, in hundredths.
 pub fn racket(breath: Breath) -> Size {
+  claim if open_ms(breath.notes) <= 3 * breath.blow_ms { result <= 300 }
+
   100 * breath.notes.sum(note => note.until - note.from) / breath.blow_ms
 }
 

@@ -27,6 +27,12 @@ fn tune(phrase: Phrase, player: Player, pipe_for: fn(RowPipe) -> Pipe) -> List<N
   })
 }
 
+// The first three villagers each have only one pipe open at a time.
+pub spec fn is_quiet(player: Player, phrase: Phrase) -> Bool {
+  opaque
+  player is :piper | :drone | :twin and phrase.is_whole() and phrase.is_melody()
+}
+
 pub fn of(player: Player, phrase: Phrase) -> List<Note> {
   claim every note in result { note.player == player }
 
@@ -41,6 +47,11 @@ pub fn of(player: Player, phrase: Phrase) -> List<Note> {
         and 0 <= result[at].from - 100 * tone.from <= 14
         and 1 <= 100 * tone.until - result[at].until <= 25
     }
+  }
+
+  claim if is_quiet(player, phrase) {
+    every note in result { 0 <= note.from <= note.until }
+      and every at in 1..result.size { result[at - 1].until <= result[at].from }
   }
 
   beat = phrase.meter.steps_per_beat

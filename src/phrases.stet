@@ -70,11 +70,16 @@ pub spec fn Phrase.is_whole(self) -> Bool {
     and every tone in @tones { 0 <= tone.from < tone.until <= @steps }
 }
 
+pub spec fn Phrase.is_melody(self) -> Bool {
+  every at in 1..@tones.size { @tones[at - 1].until <= @tones[at].from }
+}
+
 // A row that doesn't divide into twos or threes holds its last step a little longer, and one
 // that's too short for a breath is repeated.
 pub fn of(row: Row) -> Phrase {
   claim result.is_of(row)
   claim result.is_whole()
+  claim result.is_melody()
 
   var whole_beats = copy row[..]
   if row.size % 2 != 0 and row.size % 3 != 0 { whole_beats.push(:hold) }

@@ -89,12 +89,16 @@ spec fn is_order(signs: [u8], strain_count: Int) -> Bool {
     }
 }
 
+pub spec fn Tune.has_default_order(self) -> Bool {
+  @order.size == @strains.size and every at, strain in @order { strain == at }
+}
+
 spec fn keeps_order(tune: Tune, letters: Str?) -> Bool {
   if letters is some(typed) {
     tune.order.size == typed.size
       and every at, strain in tune.order { stands_for(typed.bytes[at], strain) }
   } else {
-    tune.order.size == tune.strains.size and every at, strain in tune.order { strain == at }
+    tune.has_default_order()
   }
 }
 
