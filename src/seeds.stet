@@ -85,7 +85,8 @@ pub fn choose(seed: Int, count: StrainCount = 1) -> Choice {
       steps = steps[..close] + first[close..]
     }
 
-    if not is_dull(steps) and not strains.has(steps) { strains.push(steps) }
+    row = Row(steps)
+    if not is_dull(row) and not strains.has(row) { strains.push(row) }
   }
 
   Choice { strains, scale }
