@@ -60,3 +60,7 @@ def check(row, scale, sleep, home_hertz):
 check("1" + "." * 31, "ember", "deep", 329.63)
 check("12345678" * 4, "rye", "deep", 392.00)
 check("8", "barley", "light", 293.66)
+
+# The largest tunes have four strains of 32 steps.
+check("/".join(pipe + "." * 31 for pipe in "1357"), "ember", "deep", 329.63)
+check("/".join(["12345678" * 4, "1" + "." * 31, "8" + "-" * 31, "87654321" * 4]), "rye", "deep", 392.00)

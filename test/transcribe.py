@@ -94,3 +94,8 @@ check("3 --scale ember --sleep deep", "G4 - " * 4, "B4 - " * 4)
 check("1" + "-" * 15 + "." * 15 + "5 --scale ember",
       "E4 " + "- " * 15 + ". " * 15 + "C5",
       "D#5 " + "- " * 15 + ". " * 15 + "A4")
+
+# The order says which strain is heard first.
+check("1346-54. / 8767 6-4. --order BA",
+      "F#5 E5 D5  E5 D5  - A4 .",
+      "A3  B3 C#4 B3 C#4 - E4 .")
