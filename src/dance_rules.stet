@@ -141,10 +141,10 @@ pub proof fn named_are_heard(breaths: [Breath], tune: Tune, rounds: Int) {
   } by {
     if tune.order.find(strain) is some(round) {
       call = 3 + 2 * round
-      prove round % tune.order.size == round
+
+      // The first round that names a strain has both its call and its answer.
       prove is_round(breaths[call], tune, round, :outward)
-      prove is_round(breaths[call + 1], tune, round, :inward)
-      prove is_heard_at(breaths, tune.strains[strain], call)
+        and is_round(breaths[call + 1], tune, round, :inward)
     }
   }
 }

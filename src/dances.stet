@@ -141,8 +141,6 @@ proof fn may_hurry(done: [Breath], tune: Tune, step_ms: Int, steps: Int, faster:
   require can_go_on(done, tune, step_ms, steps), done.size > 3
   require 0 <= faster <= step_ms, 0 <= fewer <= steps
   claim can_go_on(done, tune, faster, fewer)
-
-  prove fewer * faster <= steps * step_ms
 }
 
 // After a breath that may come next, so may a faster one with as many steps.
