@@ -1,12 +1,13 @@
 # Notes
 
 ## Open questions
-- **Do "more pipes join" when a sparse strain follows a busy one?** We take it to mean that a new
-  player joins and nobody leaves. That round can still have fewer notes than the one before, since
-  the call has to be exactly its strain.
+- **Should a retuned pipe go back to the scale's note for the snoring and the sigh?** We take it
+  that it should, since a retuning was asked for "in the rounds and the panting". The last chord needs
+  pipes 1, 3, 4, 6 and 8, so it couldn't otherwise be the home chord unless we refused to retune them.
 
 ## Rules that must always hold
-1. Every pipe has one note for his breath out, and a different one for his breath in.
+1. Every pipe has one note for his breath out, and a different one for his breath in. A retuning
+   that would make them the same is refused, even if the tune never opens that pipe.
 2. In each round, the call is exactly the strain that the order names, and the answer is those same
    pipes. A single row is a tune of one strain.
 3. Nothing sounds while his breath is still.
@@ -14,11 +15,16 @@
    sags enough to hear.
 5. Whatever the strains and order, more pipes join with each round, and the dance only gets faster,
    until he holds his breath.
-6. Any dance ends in tune and at rest, with the whole village on the home chord.
+6. Any dance ends in tune and at rest, with the whole village on the home chord, however the pipes
+   are retuned.
 7. The sound never clips.
 8. Every strain is heard whole before he pants, or else the run is refused. The default order is
    never refused for this.
 9. A refusal prints nothing on standard output, and saves nothing.
+10. In every round and in the panting, a retuned pipe calls with the note that was named, whoever
+    opens it, and the story tells the notes that are heard.
+11. A retuning changes no answer, no other pipe, no time and nothing that a seed chooses. Naming the
+    note that a pipe already calls with changes no byte of the sound, the story or the picture.
 
 ## Other rules
 - A row that divides into neither twos nor threes gets one more step, as a hold. One of fewer than
@@ -36,12 +42,17 @@
   first.
 - The last chord's balance varies between dances, since pipes that share a note can nearly cancel.
 - The bass, the drone and the snore use a ninth pipe, which a row can't name.
+- The snoring and the sigh keep the scale's own notes, in the sound and in the picture's sky.
+- A retuned pipe may call an octave from its answer, or with the same note as another pipe.
+- Several `--retune` options count as one, joined by commas, so none of them is dropped.
+- If chance chooses a scale that the retuning can't be used with, the run is refused, and names that
+  scale. It doesn't choose again.
 - Three open pipes don't sag, and more do.
 - There's no echo, since it would sound while his breath is still.
 - A seed's strains all differ, are as long as A and end with A's last quarter. Asking for more of
   them changes neither the scale nor the earlier ones. Even `--strains 1` is refused with a typed row.
-- The same strains, order, scale and sleep always give the same file, whether the strains were typed
-  or a seed chose them. Every file peaks at 1 dB below full scale.
+- The same strains, order, scale, retuning and sleep always give the same file, whether the strains
+  were typed or a seed chose them. Every file peaks at 1 dB below full scale.
 - The story and the picture show letters only if there are two or more strains, even if those are
   alike. The names in the picture then never overlap.
 - An existing file is replaced. If the picture and the sound lead to the same file or stream, by
