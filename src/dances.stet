@@ -7,7 +7,7 @@ import ./phrases { Phrase, Tone, steps_in }
 import ./rows { Row }
 import ./score { Breath, Dance, Note, Scene }
 import ./tunes { Strain, Tune }
-import ./tuning { Scale, Way, root_pipe }
+import ./tuning { Scale, Tuning, Way, root_pipe }
 import ./village { Player, villagers }
 
 // As he pants, each breath has room for only this many beats of the phrase.
@@ -175,7 +175,7 @@ fn check_all_heard(tune: Tune, rounds: Size) {
 // A round is one breath out and one breath in. Rounds go on until he can bear no more, or until
 // the whole village has joined, which nobody could sleep through.
 pub fn compose(tune: Tune, scale: Scale, sleep: Sleep) -> Dance {
-  claim if succeeds { result.scale == scale and result.breaths.size >= 2 }
+  claim if succeeds { result.tuning == Tuning(scale) and result.breaths.size >= 2 }
   claim if succeeds {
     ending.ends_at_home(result.breaths[result.breaths.size - 1], scale)
   }
@@ -252,5 +252,5 @@ pub fn compose(tune: Tune, scale: Scale, sleep: Sleep) -> Dance {
   prove breaths[breaths.size - 1].still_ms <= 750
   prove rules.runs_its_course(breaths, tune, players.size)
   prove rules.all_are_heard(breaths, tune) by { rules.named_are_heard(breaths, tune, players.size) }
-  Dance { scale, breaths }
+  Dance { tuning: Tuning(scale), breaths }
 }

@@ -117,7 +117,7 @@ fn perform(tune: Tune, dance: Dance, seed: Int?, options: Options) {
 
   told = story.tell(tune, seed, dance)
   if options.picture is some(file) {
-    drawing = picture.draw(dance, story.title(tune, seed, dance.scale))
+    drawing = picture.draw(dance, story.title(tune, seed, dance.tuning.scale))
     save_picture(drawing, file.path(), sound_path) catch e {
       tell(told, story_stream)
       fail e

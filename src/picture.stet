@@ -4,7 +4,7 @@ import random
 import ./air { Air }
 import ./score { Breath, Dance, Note }
 import ./tunes
-import ./tuning { Scale, Way }
+import ./tuning { Tuning, Way }
 
 const giant: Html = embed "giant.svg"
 
@@ -25,7 +25,7 @@ fn x_at(ms: Int, dance: Dance) -> F64 { left_edge + sky_width * F64(ms) / F64(da
 
 // A note is drawn at the pitch that it really sounds, so it droops when the air sags.
 fn stroke(note: Note, way: Way, airs: [Air], start_ms: Int, dance: Dance) -> Html {
-  semitones = dance.scale.degree(note.pipe, way) + 12 * note.player.octave
+  semitones = dance.tuning.degree(note.pipe, way) + 12 * note.player.octave
   var points = ""
   for later_ms in note.from..note.until + point_ms by point_ms {
     ms = min(later_ms, note.until - 1)
@@ -111,7 +111,7 @@ fn barley() -> List<Html> {
 }
 
 // The eight pipes of a row, each with its two notes.
-fn pipes(scale: Scale) -> List<Html> {
+fn pipes(tuning: Tuning) -> List<Html> {
   List.filled_by(8, at => {
     pipe = at + 1
     x = 560 + 56 * at
@@ -120,8 +120,8 @@ fn pipes(scale: Scale) -> List<Html> {
     html: Html = """
       <rect x="{x - 7}" y="{top}" width="14" height="{foot - top}" rx="3" fill="#f3e6c4" stroke="#5a3428"/>
       <text x="{x}" y="{top + 17}" fill="#38241f">{pipe}</text>
-      <text x="{x}" y="{foot + 36}" fill="{color(:outward)}">{scale.note_name(pipe, :outward)}</text>
-      <text x="{x}" y="{foot + 54}" fill="{color(:inward)}">{scale.note_name(pipe, :inward)}</text>
+      <text x="{x}" y="{foot + 36}" fill="{color(:outward)}">{tuning.note_name(pipe, :outward)}</text>
+      <text x="{x}" y="{foot + 54}" fill="{color(:inward)}">{tuning.note_name(pipe, :inward)}</text>
       """
     html
   })
@@ -139,7 +139,7 @@ pub fn draw(dance: Dance, caption: Str) -> Text {
     <g fill="none" stroke-linecap="round" stroke-linejoin="round">{sky_of_notes(dance)}</g>
     {giant}
     <g stroke="#dcae4a" stroke-width="2.2" stroke-linecap="round" opacity=".8">{barley()}</g>
-    <g font-size="15" font-weight="bold" text-anchor="middle">{pipes(dance.scale)}</g>
+    <g font-size="15" font-weight="bold" text-anchor="middle">{pipes(dance.tuning)}</g>
     </svg>
     """
   svg.xml()

@@ -2,7 +2,7 @@
 import ./air { Air }
 import ./reed { Reed, frames_per_ms }
 import ./score { Breath, Dance, Note }
-import ./tuning { Scale }
+import ./tuning { Tuning }
 
 // Samples come in pairs, left and then right.
 const samples_per_ms = 2 * frames_per_ms
@@ -38,7 +38,7 @@ fn play(edit mix: [F64], note: Note, hertz: F64, edit tongue: Reed, airs: [Air])
 }
 
 // The sound of the part of a breath in which the wind blows, at no particular level.
-fn blown(breath: Breath, scale: Scale, seed: Int) -> List<i32> {
+fn blown(breath: Breath, tuning: Tuning, seed: Int) -> List<i32> {
   claim result.size == breath.blow_ms * samples_per_ms
   claim play.calls.size == breath.notes.size
 
@@ -49,7 +49,7 @@ fn blown(breath: Breath, scale: Scale, seed: Int) -> List<i32> {
     var voice = note.player.voice()
     if breath.way is :inward { voice.buzz_hertz *= 0.55 }
 
-    hertz = scale.hertz(note.pipe, breath.way).ldexp(note.player.octave)
+    hertz = tuning.hertz(note.pipe, breath.way).ldexp(note.player.octave)
     var tongue = Reed(voice, seed + number)
     play(edit mix, note, hertz, edit tongue, airs)
   }
@@ -120,7 +120,7 @@ pub fn record(dance: Dance) -> List<i16> {
       if is_still(dance.breaths[..done], at) { sound[at] == 0 }
     }
 
-    sound.extend(blown(breath, dance.scale, seed: sound.size))
+    sound.extend(blown(breath, dance.tuning, seed: sound.size))
     sound.grow_by(breath.still_ms * samples_per_ms, 0)
   }
 

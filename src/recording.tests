@@ -4,6 +4,7 @@ import ./giant { Sleep }
 import ./listening { cents_off, strength }
 import ./sketches { Sketch }
 import ./tunes
+import ./tuning { Scale }
 import ./village
 
 // The left channel, between two times.
@@ -20,7 +21,7 @@ test "one pipe sounds two notes, with silence where the breath turns" {
   // The pipe is never covered, so only the wind can stop it.
   notes: List<Note> = [Note { player: :piper, pipe: 4, from: 0, until: 600 }]
   breaths: List<Breath> = [breath_of(:outward, notes), breath_of(:inward, notes)]
-  sound = record(Dance { scale: :barley, breaths })
+  sound = record(Dance { tuning: Tuning(:barley), breaths })
 
   expect sound.size == 1200 * 96
   expect cents_off(heard(sound, 200, 400), 440.5) == 0   // A4
@@ -35,7 +36,7 @@ expect leveled([0, 0]) == [0, 0]
 test "the piper and the twin beat" {
   players: List<village.Player> = [:piper, :twin]
   notes = players.map(player => Note { player, pipe: 4, from: 0, until: 500 })
-  sound = record(Dance { scale: :barley, breaths: [breath_of(:outward, notes)] })
+  sound = record(Dance { tuning: Tuning(:barley), breaths: [breath_of(:outward, notes)] })
   swells = List.filled_by(15, at => strength(heard(sound, 100 + 20 * at, 140 + 20 * at), 442.0))
   expect swells.any(loud => swells.any(soft => loud > 2.5 * soft))
 }
@@ -45,7 +46,7 @@ test "a big chord pulls a held note flat and soft" {
   chord = List.filled(7, Note { player: :miller, pipe: 8, from: 400, until: 1000 })
   notes = chord + [Note { player: :piper, pipe: 4, from: 0, until: 1000 }]
   breath = Breath { ..breath_of(:outward, notes), blow_ms: 1000 }
-  sound = record(Dance { scale: :barley, breaths: [breath] })
+  sound = record(Dance { tuning: Tuning(:barley), breaths: [breath] })
 
   // The wind is as strong at these two times.
   alone = heard(sound, 150, 350)
@@ -64,7 +65,7 @@ test "each villager sounds in their own octave, and shares the air" {
   chord = List.filled(7, Note { player: :larks, pipe: above, from: 400, until: 1000 })
   notes = chord + [Note { player, pipe, from: 0, until: 1000 }]
   breath = Breath { ..breath_of(way, notes), blow_ms: 1000 }
-  sound = record(Dance { scale: :barley, breaths: [breath] })
+  sound = record(Dance { tuning: Tuning(:barley), breaths: [breath] })
 
   hertz = 440.5.ldexp(player.octave) * (F64(player.detune) / 1200.0).exp2()
   alone = heard(sound, 150, 350)
@@ -85,7 +86,7 @@ test "even the last note of a crowded round reaches the sound" {
   // Another pipe draws the same air, so only its own sound can differ.
   var other = copy breath
   other.notes[other.notes.size - 1].pipe = 1
-  expect blown(breath, :barley, seed: 0) != blown(other, :barley, seed: 0)
+  expect blown(breath, Tuning(:barley), seed: 0) != blown(other, Tuning(:barley), seed: 0)
 }
 
 fn round_of(dance: Dance, newcomer: village.Player, way: tuning.Way) -> Breath {
@@ -111,13 +112,13 @@ test "in a real round, the reapers' stamp pulls the piper flat, and the piper re
   dance = dances.compose(tunes.parse("5-------"), scale, :sound)
   breath = round_of(dance, :reapers, way)
   step_ms = breath.length_ms() / 8
-  sound = record(Dance { scale, breaths: [breath] })
+  sound = record(Dance { tuning: Tuning(scale), breaths: [breath] })
 
   // They stamp on the first step and the fifth.
   between = heard_without_twin(sound, 3 * step_ms, 3 * step_ms + 100)
   stamped = heard_without_twin(sound, 4 * step_ms + 140, 4 * step_ms + 240)
-  expect cents_off(between, scale.hertz(5, way)).abs() <= 4
-  expect -46 <= cents_off(stamped, scale.hertz(5, way)) <= -34
+  expect cents_off(between, Tuning(scale).hertz(5, way)).abs() <= 4
+  expect -46 <= cents_off(stamped, Tuning(scale).hertz(5, way)) <= -34
 }
 
 test "any tune has a round whose air sags by 30 cents under the piper" (
@@ -135,7 +136,7 @@ test "the call is brighter than the answer" {
   // In the barley scale, both of these are A4.
   call = breath_of(:outward, [Note { player: :piper, pipe: 4, from: 0, until: 500 }])
   answer = breath_of(:inward, [Note { player: :piper, pipe: 3, from: 0, until: 500 }])
-  sound = record(Dance { scale: :barley, breaths: [call, answer] })
+  sound = record(Dance { tuning: Tuning(:barley), breaths: [call, answer] })
   eighth_overtone = 8.0 * 440.5
   expect strength(heard(sound, 200, 400), eighth_overtone)
     > 2.0 * strength(heard(sound, 800, 1000), eighth_overtone)
@@ -143,7 +144,7 @@ test "the call is brighter than the answer" {
 
 test "the last chord comes in flat, rises into tune, and dies away" {
   scale = each(Scale.all)
-  sound = record(Dance { scale, breaths: [ending.sigh(scale)] })
+  sound = record(Dance { tuning: Tuning(scale), breaths: [ending.sigh(scale)] })
   home_hertz = 440.0 * (F64(scale.home - 69) / 12.0).exp2()
   expect cents_off(heard(sound, 2900, 3300), 2.0 * home_hertz) < -60
 

@@ -1,6 +1,6 @@
 // A dance as it's written down: which pipes are open, in which breath. Times are in milliseconds.
 import ./tunes { Strain }
-import ./tuning { Pipe, Scale, Way }
+import ./tuning { Pipe, Tuning, Way }
 import ./village { Player }
 
 // A note has no pitch, since the breath that it's in decides that. Its times count from the start
@@ -25,7 +25,7 @@ pub fn Scene.step_ms(self) -> Size? {
 // One breath out or in: the wind blows for `blow_ms`, and is then still for `still_ms`.
 pub data Breath { scene: Scene, way: Way, blow_ms: Size, still_ms: Size, notes: List<Note> }
 
-pub data Dance { scale: Scale, breaths: List<Breath> }
+pub data Dance { tuning: Tuning, breaths: List<Breath> }
 
 pub fn Breath.length_ms(self) -> Int { @blow_ms + @still_ms }
 

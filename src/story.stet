@@ -2,10 +2,10 @@
 import ./rows { Row, Step }
 import ./score { Breath, Dance }
 import ./tunes { Tune }
-import ./tuning { Scale, Way }
+import ./tuning { Scale, Tuning, Way }
 
-fn sung(step: Step, scale: Scale, way: Way) -> Text {
-  if step is :open(pipe) { scale.note_name(pipe, way) } else { step.sign() }
+fn sung(step: Step, tuning: Tuning, way: Way) -> Text {
+  if step is :open(pipe) { tuning.note_name(pipe, way) } else { step.sign() }
 }
 
 fn columns(title: Str, cells: [Text]) -> Text {
@@ -14,10 +14,10 @@ fn columns(title: Str, cells: [Text]) -> Text {
 }
 
 // The row, above the notes that it sounds on each breath.
-fn call_and_answer(heading: Str, row: Row, scale: Scale) -> Text {
+fn call_and_answer(heading: Str, row: Row, tuning: Tuning) -> Text {
   columns(heading, row.map(step => step.sign()))
-    + columns("call", row.map(step => sung(step, scale, :outward)))
-    + columns("answer", row.map(step => sung(step, scale, :inward)))
+    + columns("call", row.map(step => sung(step, tuning, :outward)))
+    + columns("answer", row.map(step => sung(step, tuning, :inward)))
 }
 
 pub fn title(tune: Tune, seed: Int?, scale: Scale) -> Text {
@@ -45,10 +45,10 @@ fn news(breath: Breath, before: Breath?, tune: Tune) -> Text? {
 }
 
 pub fn tell(tune: Tune, seed: Int?, dance: Dance) -> Text {
-  var told = "{title(tune, seed, dance.scale)}\n\n"
+  var told = "{title(tune, seed, dance.tuning.scale)}\n\n"
   for strain, row in tune.strains {
     heading = if tune.strains.size > 1 { "row {tunes.letter(strain)}" } else { "row" }
-    told.add("{call_and_answer(heading, row, dance.scale)}\n")
+    told.add("{call_and_answer(heading, row, dance.tuning)}\n")
   }
 
   for at, breath in dance.breaths {

@@ -33,16 +33,28 @@ pub fn Scale.degree(self, pipe: Pipe, way: Way) -> Degree {
 
 claim every scale: Scale, pipe: Pipe { scale.degree(pipe, :outward) != scale.degree(pipe, :inward) }
 
+// The notes that the pipes are cut to.
+pub type Tuning { pub readonly scale: Scale, outward: [Degree; 9] }
+
+pub fn Tuning.new(scale: Scale) -> Tuning { Tuning { scale, outward: scale.outward } }
+
+pub fn Tuning.degree(self, pipe: Pipe, way: Way) -> Degree {
+  match way {
+    :outward => @outward[pipe]
+    :inward => @scale.inward[pipe]
+  }
+}
+
 const letters: [Str; 12] = ["C", "C#", "D", "D#", "E", "F", "F#", "G", "G#", "A", "A#", "B"]
 
 // Returns a name such as "F#4".
-pub fn Scale.note_name(self, pipe: Pipe, way: Way) -> Text {
-  midi = @home + @degree(pipe, way)
+pub fn Tuning.note_name(self, pipe: Pipe, way: Way) -> Text {
+  midi = @scale.home + @degree(pipe, way)
   "{letters[midi % 12]}{midi / 12 - 1}"
 }
 
-expect Scale.barley.note_name(3, :outward) == "F#4"
-expect Scale.barley.note_name(8, :inward) == "A3"
+expect Tuning(:barley).note_name(3, :outward) == "F#4"
+expect Tuning(:barley).note_name(8, :inward) == "A3"
 
 // Just intonation, so that a chord with enough air doesn't beat at all.
 const pure_ratios: [(Int, Int); 12] = [
@@ -66,8 +78,8 @@ fn pure_interval(semitones: Int) -> F64 {
 }
 
 // Each breath's notes are tuned from that breath's own root, so both chords are pure.
-pub fn Scale.hertz(self, pipe: Pipe, way: Way) -> F64 {
-  home_hertz = 440.0 * (F64(@home - 69) / 12.0).exp2()
+pub fn Tuning.hertz(self, pipe: Pipe, way: Way) -> F64 {
+  home_hertz = 440.0 * (F64(@scale.home - 69) / 12.0).exp2()
   root = @degree(root_pipe, way)
   home_hertz * pure_interval(root) * pure_interval(@degree(pipe, way) - root)
 }
@@ -76,7 +88,7 @@ test "every pipe is within a quarter of a semitone of the note that it's named f
   scale = each(Scale.all)
   pipe = each(0..9)
   way = each(Way.all)
-  midi = 69.0 + 12.0 * (scale.hertz(pipe, way) / 440.0).log2()
+  midi = 69.0 + 12.0 * (Tuning(scale).hertz(pipe, way) / 440.0).log2()
   expect midi.is_near(F64(scale.home + scale.degree(pipe, way)), 0.25)
 }
 
