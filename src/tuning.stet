@@ -1,4 +1,5 @@
-// The two notes of every pipe, in each scale.
+// The two notes of every pipe, in each scale, and how a pipe is retuned.
+import ./rows { RowPipe }
 
 // The way that the giant's breath is going.
 pub type Way = outward | inward
@@ -33,7 +34,7 @@ pub fn Scale.degree(self, pipe: Pipe, way: Way) -> Degree {
 
 claim every scale: Scale, pipe: Pipe { scale.degree(pipe, :outward) != scale.degree(pipe, :inward) }
 
-// The notes that the pipes are cut to.
+// The notes that the pipes are cut to: a scale's own, except for any calls that were retuned.
 pub type Tuning { pub readonly scale: Scale, outward: [Degree; 9] }
 
 pub fn Tuning.new(scale: Scale) -> Tuning { Tuning { scale, outward: scale.outward } }
@@ -48,13 +49,39 @@ pub fn Tuning.degree(self, pipe: Pipe, way: Way) -> Degree {
 const letters: [Str; 12] = ["C", "C#", "D", "D#", "E", "F", "F#", "G", "G#", "A", "A#", "B"]
 
 // Returns a name such as "F#4".
+pub fn name_of(midi: Size) -> Text { "{letters[midi % 12]}{midi / 12 - 1}" }
+
 pub fn Tuning.note_name(self, pipe: Pipe, way: Way) -> Text {
-  midi = @scale.home + @degree(pipe, way)
-  "{letters[midi % 12]}{midi / 12 - 1}"
+  name_of(@scale.home + @degree(pipe, way))
 }
 
 expect Tuning(:barley).note_name(3, :outward) == "F#4"
 expect Tuning(:barley).note_name(8, :inward) == "A3"
+
+// A MIDI note number from C4 to B5.
+pub type CallNote = Int where 60 <= it <= 83
+
+// The notes that some pipes are to call with, in place of the scale's.
+pub type Retuning = Map<RowPipe, CallNote>
+
+// This pipe would call with the note that it answers with.
+pub data Clash { pipe: RowPipe, scale: Scale }
+
+pub Clash is Shown {
+  fn text(self) -> LogLine {
+    "pipe {@pipe} answers with that note in the {@scale} scale, and has to call with another"
+  }
+}
+
+pub fn Scale.retuned(self, retuning: Retuning) -> Tuning {
+  var outward = @outward
+  for pipe, midi in retuning {
+    if midi - @home == @inward[pipe] { fail Clash { pipe, scale: self } }
+    outward[pipe] = midi - @home
+  }
+
+  Tuning { scale: self, outward }
+}
 
 // Just intonation, so that a chord with enough air doesn't beat at all.
 const pure_ratios: [(Int, Int); 12] = [
