@@ -24,8 +24,8 @@ table color(way: Way) -> Str {
 fn x_at(ms: Int, dance: Dance) -> F64 { left_edge + sky_width * F64(ms) / F64(dance.length_ms()) }
 
 // A note is drawn at the pitch that it really sounds, so it droops when the air sags.
-fn stroke(note: Note, way: Way, airs: [Air], start_ms: Int, dance: Dance) -> Html {
-  semitones = dance.tuning.degree(note.pipe, way) + 12 * note.player.octave
+fn stroke(note: Note, breath: Breath, airs: [Air], start_ms: Int, dance: Dance) -> Html {
+  semitones = dance.tuning_in(breath.scene).degree(note.pipe, breath.way) + 12 * note.player.octave
   var points = ""
   for later_ms in note.from..note.until + point_ms by point_ms {
     ms = min(later_ms, note.until - 1)
@@ -56,7 +56,7 @@ fn sky_of_notes(dance: Dance) -> List<Html> {
   for at, breath in dance.breaths {
     airs = air.of(breath)
     start_ms = dance.start_ms(at)
-    strokes = breath.notes.map(note => stroke(note, breath.way, airs, start_ms, dance))
+    strokes = breath.notes.map(note => stroke(note, breath, airs, start_ms, dance))
     wind = gust(breath.way, airs, start_ms, dance)
     groups.push("<g stroke='{color(breath.way)}'>{wind}{strokes}</g>\n")
   }

@@ -52,3 +52,36 @@ test "names don't overlap, in any order of a quiet and a noisy strain" {
     }
   }
 }
+
+// Reads back where each stroke of a breath begins, down from the top.
+fn depths_in(group: Html) -> List<F64> {
+  xml = group.xml()
+  xml.split_text("<polyline").list()[1..].map(line => {
+    line.split_in(point_ends).get(2)?.to_float() else panic("a stroke has a point")
+  })
+}
+
+const point_ends = ascii_set(", ")
+
+test "a retuned pipe is named anew, and its calls move in the sky while they dance" {
+  plain = dances.compose(tunes.parse("1346-54."), :barley, :deep)
+  var retuned = copy plain
+  retuned.retune(Map.of_pairs([(4, 72)]))  // From A4 up to C5.
+
+  for at, pipe in pipes(plain.tuning) {
+    wanted = if at == 3 { pipe.xml().replace(">A4<", ">C5<") } else { pipe.xml() }
+    expect draw(retuned, "").contains(wanted)
+  }
+
+  plain_sky = sky_of_notes(plain)
+  retuned_sky = sky_of_notes(retuned)
+  for at, breath in plain.breaths {
+    before = depths_in(plain_sky[at])
+    after = depths_in(retuned_sky[at])
+    is_call = breath.way is :outward and breath.scene.step_ms() is not none
+    for number, note in breath.notes {
+      rise = if is_call and note.pipe == 4 { 3.0 * semitone_height } else { 0.0 }
+      expect (before[number] - after[number]).is_near(rise, 0.01)
+    }
+  }
+}

@@ -120,7 +120,7 @@ pub fn record(dance: Dance) -> List<i16> {
       if is_still(dance.breaths[..done], at) { sound[at] == 0 }
     }
 
-    sound.extend(blown(breath, dance.tuning, seed: sound.size))
+    sound.extend(blown(breath, dance.tuning_in(breath.scene), seed: sound.size))
     sound.grow_by(breath.still_ms * samples_per_ms, 0)
   }
 

@@ -156,3 +156,33 @@ test "the last chord comes in flat, rises into tune, and dies away" {
   expect heard(sound, 9500, 9600).all(sample => sample.abs() < 100.0)
   expect heard(sound, 9600, 10_300).all(sample => sample == 0.0)
 }
+
+test "whoever opens a retuned pipe in the dance sounds its new note, and sags" {
+  player = each(village.villagers)
+  scene: score.Scene = each(:round(:piper, 0, 200), :panting(200))
+  chord = List.filled(7, Note { player: :larks, pipe: 8, from: 400, until: 1000 })
+  notes = chord + [Note { player, pipe: 4, from: 0, until: 1000 }]
+  breath = Breath { ..breath_of(:outward, notes), scene, blow_ms: 1000 }
+  var dance = Dance { tuning: Tuning(:barley), breaths: [breath] }
+  dance.retune(Map.of_pairs([(4, 67)]))
+  sound = record(dance)
+
+  // This G4 is a pure fourth above barley's D4.
+  hertz = 391.55.ldexp(player.octave) * (F64(player.detune) / 1200.0).exp2()
+  alone = heard(sound, 150, 350)
+  expect strength(alone, hertz) > 500.0
+  expect strength(alone, hertz / 2.0) < strength(alone, hertz) / 10.0
+  expect cents_off(alone, hertz) == 0
+  expect cents_off(heard(sound, 650, 850), hertz) == -40
+}
+
+test "with every pipe retuned, the snoring, an answer and the ending sound as they did" {
+  var dance = dances.compose(tunes.parse("12345678"), each(Scale.all), :light)
+  held = dance.breaths.size - 2
+  dance.breaths = dance.breaths[..3] + [round_of(dance, :reapers, :inward)] + dance.breaths[held..]
+  before = record(dance)
+
+  // No scale has a G#4.
+  dance.retune(Map.of([1, 2, 3, 4, 5, 6, 7, 8], pipe => (pipe, 68)))
+  expect record(dance) == before
+}

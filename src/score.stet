@@ -1,6 +1,6 @@
 // A dance as it's written down: which pipes are open, in which breath. Times are in milliseconds.
 import ./tunes { Strain }
-import ./tuning { Pipe, Tuning, Way }
+import ./tuning { Pipe, Retuning, Tuning, Way }
 import ./village { Player }
 
 // A note has no pitch, since the breath that it's in decides that. Its times count from the start
@@ -26,6 +26,17 @@ pub fn Scene.step_ms(self) -> Size? {
 pub data Breath { scene: Scene, way: Way, blow_ms: Size, still_ms: Size, notes: List<Note> }
 
 pub data Dance { tuning: Tuning, breaths: List<Breath> }
+
+// The breaths are already written, so a retuning can't change the rounds or their times.
+pub fn Dance.retune(edit self, retuning: Retuning) { @tuning = @tuning.scale.retuned(retuning) }
+
+// A retuning lasts only while they dance, since the last chord has to be the scale's own.
+pub fn Dance.tuning_in(self, scene: Scene) -> Tuning {
+  match scene {
+    :round(_, _, _) | :panting(_) => @tuning
+    :snoring | :gasp | :sigh => Tuning(@tuning.scale)
+  }
+}
 
 pub fn Breath.length_ms(self) -> Int { @blow_ms + @still_ms }
 
