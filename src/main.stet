@@ -7,11 +7,12 @@ import ./giant { Sleep }
 import ./picture
 import ./recording
 import ./reed
+import ./retunings
 import ./score { Dance }
 import ./seeds
 import ./story
 import ./tunes { StrainCount, Tune }
-import ./tuning { Scale }
+import ./tuning { Retuning, Scale }
 import ./wav
 
 // A bare -- ends the options, but in a row it's also two holds.
@@ -30,6 +31,7 @@ data Options {
   strains: StrainCount?,  // how many strains the seed or chance writes, in place of one
   order: Text?,           // which strain each round plays, as in AABB, in place of each in turn
   scale: Scale?,          // how the pipes are tuned, in place of barley or the seed's choice
+  retune: List<Text>,     // new notes for pipes to call with, from C4 to B5, as in 2=G4,7=C#5
   sleep: Sleep = :sound,  // how well the giant sleeps
   out: cli.FileOrDash?,   // where the sound goes, in place of dance.wav
   picture: cli.File?,     // also draw the dance, as an SVG
@@ -42,6 +44,7 @@ Options is cli.Cli {
   strains as "--strains",
   order as "--order LETTERS",
   scale as "--scale",
+  retune as "--retune PIPE=NOTE",
   sleep as "--sleep",
   out as "-o --out"
 }
@@ -50,6 +53,11 @@ Options is cli.Cli {
 fn typed_row(words: [Word]) -> Text? {
   first = try words.find_where(word => word is :signs(_))
   words[first..].map(word => if word is :signs(signs) { signs } else { "--" }).join(" ")
+}
+
+// If only the last --retune counted, a pipe that an earlier one names would keep its old note.
+fn typed_retuning(options: Options) -> Retuning {
+  if options.retune.is_empty() { Map() } else { retunings.parse(options.retune.join(",")) }
 }
 
 // The tune and the scale, and the seed that chose them if the user typed no row.
@@ -129,12 +137,20 @@ fn perform(tune: Tune, dance: Dance, seed: Int?, options: Options) {
 
 fn main() -> u8 {
   options = cli.read<Options>("reeds") catch e { return cli.report(e) }
+  retuning = typed_retuning(options) catch problem {
+    return cli.report(cli.invalid("reeds", "--retune: {problem.message}"))
+  }
+
   (tune, scale, seed) = chosen(options) catch problem {
     return cli.report(cli.invalid("reeds", problem.text()))
   }
 
-  dance = dances.compose(tune, scale, options.sleep) catch unheard {
+  var dance = dances.compose(tune, scale, options.sleep) catch unheard {
     return cli.report(cli.invalid("reeds", unheard.text()))
+  }
+
+  dance.retune(retuning) catch clash {
+    return cli.report(cli.invalid("reeds", "--retune: {clash}"))
   }
 
   perform(tune, dance, seed, options) catch e { return io.report(1, "reeds: {e}") }

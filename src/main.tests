@@ -335,3 +335,183 @@ test "--strains is from 1 to 4, and only for a seed or chance" with scenarios {
     expect refusal_of("--strains 3 --order AC").contains("strain B")
   })
 }
+
+test "a retuned pipe calls with its new note, and keeps its answer" with scenarios {
+  with_tool(() => {
+    expect run_command("1346-54. --retune 5=C5") == CommandResult {
+      stdout: """
+        A harvest reel in the barley scale
+
+        row     1   3   4   6   -   5   4   .
+        call    D4  F#4 A4  D5  -   C5  A4  .
+        answer  C#5 A4  E4  C#4 -   F#4 E4  .
+
+        0:00  The giant snores.
+        0:06  Enter the piper, at 111 beats a minute.
+        0:10  Enter the drone, at 115 beats a minute.
+        0:14  Enter the piper's twin, at 125 beats a minute.
+        0:18  Enter the reapers, at 138 beats a minute.
+        0:21  Enter the oxherd, at 161 beats a minute.
+        0:24  Enter the children, at 187 beats a minute.
+        0:26  Enter the threshers, at 214 beats a minute.
+        0:29  Enter the miller, at 245 beats a minute.
+        0:30  He stirs and pants, and the dance races.
+        0:35  He draws one enormous breath, and holds it.
+        0:41  He sighs, and the whole village plays the last chord.
+        0:51  He sleeps on.
+
+        """,
+    }
+  })
+}
+
+test "several pipes are retuned, in every strain" with scenarios {
+  with_tool(() => {
+    expect run_command("'1257 6-4. / 7652 2-1.' --retune 7=C#5,2=G4 --order AABB")
+      == CommandResult {
+        stdout: """
+          A harvest reel in the barley scale
+
+          row A   1   2   5   7   6   -   4   .
+          call    D4  G4  B4  C#5 D5  -   A4  .
+          answer  C#5 B4  F#4 B3  C#4 -   E4  .
+
+          row B   7   6   5   2   2   -   1   .
+          call    C#5 D5  B4  G4  G4  -   D4  .
+          answer  B3  C#4 F#4 B4  B4  -   C#5 .
+
+          0:00  The giant snores.
+          0:06  Enter the piper for strain A, at 111 beats a minute.
+          0:10  Enter the drone for strain A, at 115 beats a minute.
+          0:14  Enter the piper's twin for strain B, at 125 beats a minute.
+          0:18  Enter the reapers for strain B, at 138 beats a minute.
+          0:21  Enter the oxherd for strain A, at 161 beats a minute.
+          0:24  Enter the children for strain A, at 187 beats a minute.
+          0:26  Enter the threshers for strain B, at 214 beats a minute.
+          0:29  Enter the miller for strain B, at 245 beats a minute.
+          0:30  He stirs and pants, and the dance races.
+          0:35  He draws one enormous breath, and holds it.
+          0:41  He sighs, and the whole village plays the last chord.
+          0:51  He sleeps on.
+
+          """,
+      }
+  })
+}
+
+test "a pipe can be retuned as low as C4, and as high as B5" with scenarios {
+  with_tool(() => {
+    expect run_command("'257 64-' --scale ember --sleep light --retune 5=C4,7=B5")
+      == CommandResult {
+        stdout: """
+          A harvest jig in the ember scale
+
+          row     2   5   7   6   4   -
+          call    F#4 C4  B5  E5  B4  -
+          answer  C5  A4  C4  D#4 F#4 -
+
+          0:00  The giant snores.
+          0:06  Enter the piper, at 74 beats a minute.
+          0:12  Enter the drone, at 80 beats a minute.
+          0:18  Enter the piper's twin, at 93 beats a minute.
+          0:23  Enter the reapers, at 112 beats a minute.
+          0:27  Enter the oxherd, at 139 beats a minute.
+          0:30  He stirs and pants, and the dance races.
+          0:37  He draws one enormous breath, and holds it.
+          0:43  He sighs, and the whole village plays the last chord.
+          0:53  He sleeps on.
+
+          """,
+      }
+  })
+}
+
+test "a seed's dance can be retuned" with scenarios {
+  with_tool(() => {
+    expect run_command("--seed 7 --retune 7=F5") == CommandResult {
+      stdout: """
+        A harvest jig in the moon scale, from seed 7
+
+        row     3   4   6   8   7   6   3   4   6   8   6   -
+        call    E4  G4  C5  E5  F5  C5  E4  G4  C5  E5  C5  -
+        answer  C5  E4  C4  A3  B3  C4  C5  E4  C4  A3  C4  -
+
+        0:00  The giant snores.
+        0:06  Enter the piper, at 74 beats a minute.
+        0:12  Enter the drone, at 77 beats a minute.
+        0:18  Enter the piper's twin, at 83 beats a minute.
+        0:24  Enter the reapers, at 93 beats a minute.
+        0:29  Enter the oxherd, at 106 beats a minute.
+        0:33  Enter the children, at 121 beats a minute.
+        0:37  Enter the threshers, at 137 beats a minute.
+        0:40  Enter the miller, at 155 beats a minute.
+        0:43  He stirs and pants, and the dance races.
+        0:50  He draws one enormous breath, and holds it.
+        0:56  He sighs, and the whole village plays the last chord.
+        1:06  He sleeps on.
+
+        """,
+    }
+  })
+}
+
+test "a pipe can be retuned to its own call" with scenarios {
+  with_tool(() => {
+    expect run_command("1346-54. --retune 5=B4") == CommandResult {
+      stdout: """
+        A harvest reel in the barley scale
+
+        row     1   3   4   6   -   5   4   .
+        call    D4  F#4 A4  D5  -   B4  A4  .
+        answer  C#5 A4  E4  C#4 -   F#4 E4  .
+
+        0:00  The giant snores.
+        0:06  Enter the piper, at 111 beats a minute.
+        0:10  Enter the drone, at 115 beats a minute.
+        0:14  Enter the piper's twin, at 125 beats a minute.
+        0:18  Enter the reapers, at 138 beats a minute.
+        0:21  Enter the oxherd, at 161 beats a minute.
+        0:24  Enter the children, at 187 beats a minute.
+        0:26  Enter the threshers, at 214 beats a minute.
+        0:29  Enter the miller, at 245 beats a minute.
+        0:30  He stirs and pants, and the dance races.
+        0:35  He draws one enormous breath, and holds it.
+        0:41  He sighs, and the whole village plays the last chord.
+        0:51  He sleeps on.
+
+        """,
+    }
+  })
+}
+
+test "a retuning that's empty, badly written, out of range or doubled is refused" with scenarios {
+  with_tool(() => {
+    for typed in ["", "''", "5=Bb4", "5=C5, 2=G4", "-1=C5", "9=C5", "5=C6", "5=C5,5=G4"] {
+      expect refusal_of("1346-54. --retune {typed}").contains("--retune")
+    }
+  })
+}
+
+test "a pipe can't call with its answer, even if the tune never opens it" with scenarios {
+  with_tool(() => {
+    expect refusal_of("1346 --retune 2=G4,5=F#4")
+      == "reeds: --retune: pipe 5 answers with that note in the barley scale, "
+        + "and has to call with another (see --help)\n"
+    expect refusal_of("--seed 7 --retune 3=C5").contains("in the moon scale")
+  })
+}
+
+test "several --retune options count as one" with scenarios {
+  with_tool(() => {
+    expect refusal_of("25 --retune 5=C5 --retune 5=G4").contains("--retune")
+    expect run_command("25 --retune 5=C5 --retune 2=G4 --sleep light").stdout
+      .contains("call    G4  C5\n")
+  })
+}
+
+test "the help shows how to retune" with scenarios {
+  with_tool(() => {
+    help = run_command("--help").stdout
+    expect help.contains("--retune") and help.contains("2=G4,7=C#5")
+  })
+}
