@@ -25,9 +25,9 @@ def silences(sound):
     return sorted((len(list(run)) for sounding, run in runs if not sounding), reverse=True)
 
 
-def check(row, scale, sleep, home_hertz):
+def check(row, scale, sleep, home_hertz, *options):
     command = [os.environ["PROGRAM"], row, "--scale", scale, "--sleep", sleep, "--picture", "dance.svg"]
-    story = subprocess.check_output(command, text=True)
+    story = subprocess.check_output([*command, *options], text=True)
     ElementTree.parse("dance.svg")
     with wave.open("dance.wav") as file:
         assert file.getparams()[:3] == (2, 2, RATE)
@@ -64,3 +64,8 @@ check("8", "barley", "light", 293.66)
 # The largest tunes have four strains of 32 steps.
 check("/".join(pipe + "." * 31 for pipe in "1357"), "ember", "deep", 329.63)
 check("/".join(["12345678" * 4, "1" + "." * 31, "8" + "-" * 31, "87654321" * 4]), "rye", "deep", 392.00)
+
+# With every pipe retuned as high or as low as it goes, the dance still ends at home.
+for scale, home_hertz, note in ("moon", 261.63, "B5"), ("rye", 392.00, "C4"):
+    retuning = ",".join(f"{pipe}={note}" for pipe in "12345678")
+    check("/".join(["12345678" * 4, "87654321" * 4] * 2), scale, "deep", home_hertz, "--retune", retuning)

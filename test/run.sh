@@ -14,6 +14,13 @@ cmp story told
 "$PROGRAM" '1346 / 1346' --scale ember -o twice.wav > /dev/null
 cmp dance.wav twice.wav
 
+# Retuning pipes to their own calls changes nothing.
+"$PROGRAM" 1346 --scale ember --picture dance.svg > /dev/null
+"$PROGRAM" 1346 --scale ember --retune 3=G4,7=F#5 -o same.wav --picture same.svg > told
+cmp dance.wav same.wav
+cmp dance.svg same.svg
+cmp story told
+
 # Standard output has other names too.
 "$PROGRAM" 1346 --scale ember -o /dev/stdout 2> told | cat > piped.wav
 cmp dance.wav piped.wav

@@ -99,3 +99,12 @@ check("1" + "-" * 15 + "." * 15 + "5 --scale ember",
 check("1346-54. / 8767 6-4. --order BA",
       "F#5 E5 D5  E5 D5  - A4 .",
       "A3  B3 C#4 B3 C#4 - E4 .")
+
+# A retuned pipe has a new call, and its old answer.
+check("1346-54. --retune 5=C5",
+      "D4  F#4 A4 D5  - C5  A4 .",
+      "C#5 A4  E4 C#4 - F#4 E4 .")
+
+check("12345678 --scale moon --retune 8=C4,7=C#4,6=D#4,5=F4,4=G#4,3=A#4,2=F#5,1=B5",
+      "B5 F#5 A#4 G#4 F4 D#4 C#4 C4",
+      "A4 B4  C5  E4  D4 C4  B3  A3")
