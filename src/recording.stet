@@ -106,6 +106,7 @@ spec fn is_still(breaths: [Breath], at: Int) -> Bool {
 }
 
 pub fn record(dance: Dance) -> List<i16> {
+  claim before blown(breath, tuning, _) { tuning == dance.tuning_in(breath.scene) }
   claim result.size == samples_in(dance.breaths)
   claim every at in 0..result.size {
     if is_still(dance.breaths, at) { result[at] == 0 }

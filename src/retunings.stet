@@ -10,6 +10,8 @@ pub table Problem | message: LogLine {
 
 // Only the story's own spelling names a note.
 fn note_named(name: [u8]) -> CallNote? {
+  claim if result is some(midi) { tuning.name_of(midi).bytes == name }
+
   for midi in 60..=83 {
     if tuning.name_of(midi).bytes == name { return midi }
   }
@@ -17,13 +19,27 @@ fn note_named(name: [u8]) -> CallNote? {
   none
 }
 
+spec fn spells(entry: [u8], pipe: RowPipe, midi: CallNote) -> Bool {
+  entry is [digit, '=', ..]
+    and Int(digit) == Int('0') + pipe
+    and entry[2..] == tuning.name_of(midi).bytes
+}
+
 fn parse_entry(entry: [u8]) -> (RowPipe, CallNote) {
+  claim if succeeds { spells(entry, result.0, result.1) }
+
   if entry is not ['1'..='8', '=', ..] { fail Problem.bad_form }
   midi = note_named(entry[2..]) else fail Problem.bad_note
   (Int(entry[0] - '0'), midi)
 }
 
 pub fn parse(text: Str) -> Retuning {
+  claim if succeeds {
+    result.size == text.split(',').list().size and every entry in text.split(',').list() {
+      any pipe, midi in result { spells(entry, pipe, midi) }
+    }
+  }
+
   var retuning: Retuning = Map()
   for entry in text.split(',') {
     (pipe, midi) = parse_entry(entry)

@@ -28,10 +28,21 @@ pub data Breath { scene: Scene, way: Way, blow_ms: Size, still_ms: Size, notes: 
 pub data Dance { tuning: Tuning, breaths: List<Breath> }
 
 // The breaths are already written, so a retuning can't change the rounds or their times.
-pub fn Dance.retune(edit self, retuning: Retuning) { @tuning = @tuning.scale.retuned(retuning) }
+pub fn Dance.retune(edit self, retuning: Retuning) {
+  claim @breaths == old @breaths
+  claim succeeds == (old @tuning).scale.allows(retuning)
+  claim if succeeds { @tuning.follows((old @tuning).scale, retuning) }
+
+  @tuning = @tuning.scale.retuned(retuning)
+}
 
 // A retuning lasts only while they dance, since the last chord has to be the scale's own.
 pub fn Dance.tuning_in(self, scene: Scene) -> Tuning {
+  claim if scene.step_ms() is not none { result == @tuning }
+
+  // What's proved of the last chord is in terms of the scale, so it needs this.
+  claim if scene is :sigh { result.follows(@tuning.scale, Map()) }
+
   match scene {
     :round(_, _, _) | :panting(_) => @tuning
     :snoring | :gasp | :sigh => Tuning(@tuning.scale)

@@ -36,6 +36,7 @@ claim every scale: Scale, pipe: Pipe { scale.degree(pipe, :outward) != scale.deg
 
 // The notes that the pipes are cut to: a scale's own, except for any calls that were retuned.
 pub type Tuning { pub readonly scale: Scale, outward: [Degree; 9] }
+  claim every pipe in 0..=8 { @outward[pipe] != @scale.inward[pipe] }
 
 pub fn Tuning.new(scale: Scale) -> Tuning { Tuning { scale, outward: scale.outward } }
 
@@ -44,6 +45,10 @@ pub fn Tuning.degree(self, pipe: Pipe, way: Way) -> Degree {
     :outward => @outward[pipe]
     :inward => @scale.inward[pipe]
   }
+}
+
+claim every tuning: Tuning, pipe: Pipe {
+  tuning.degree(pipe, :outward) != tuning.degree(pipe, :inward)
 }
 
 const letters: [Str; 12] = ["C", "C#", "D", "D#", "E", "F", "F#", "G", "G#", "A", "A#", "B"]
@@ -73,7 +78,28 @@ pub Clash is Shown {
   }
 }
 
+// The named pipes call with their named notes, and every other note is the scale's.
+pub spec fn Tuning.follows(self, scale: Scale, retuning: Retuning) -> Bool {
+  @scale == scale
+    and @degree(root_pipe, :outward) == scale.degree(root_pipe, :outward)
+    and every pipe: Pipe { @degree(pipe, :inward) == scale.degree(pipe, :inward) }
+    and every pipe: RowPipe {
+      if retuning.get(pipe) is some(midi) {
+        scale.home + @degree(pipe, :outward) == midi
+      } else {
+        @degree(pipe, :outward) == scale.degree(pipe, :outward)
+      }
+    }
+}
+
+pub spec fn Scale.allows(self, retuning: Retuning) -> Bool {
+  every pipe, midi in retuning { midi != @home + @degree(pipe, :inward) }
+}
+
 pub fn Scale.retuned(self, retuning: Retuning) -> Tuning {
+  claim succeeds == @allows(retuning)
+  claim if succeeds { result.follows(self, retuning) }
+
   var outward = @outward
   for pipe, midi in retuning {
     if midi - @home == @inward[pipe] { fail Clash { pipe, scale: self } }
