@@ -10,6 +10,7 @@ one.
     out/reeds 1346-54.                       # saves dance.wav
     out/reeds "468 76- | 543 1--" --scale ember --sleep light -o jig.wav
     out/reeds "1346-54. / 8767 6-4." --order AABB   # a tune of two strains
+    out/reeds 1346-54. --retune 5=C5         # pipe 5 calls with a note that barley lacks
     out/reeds --seed 7 --strains 3           # a seed writes three
     out/reeds --seed 7 --picture dance.svg   # a seed chooses, and it draws the dance too
     out/reeds                                # chance chooses, and it tells you the seed
@@ -47,6 +48,7 @@ strain has had one, the run is refused, and tells you how many rounds he bears.
 | `--strains N` | Has the seed or chance write 1 (the default) to 4 strains, which share their close. Not for a typed row. |
 | `--order LETTERS` | Which strain each round plays, as in `AABB`: one to nine letters in either case, which name every strain and no other. It starts again when it runs out. The default is each strain once, from A. |
 | `--scale NAME` | `barley` is sunny, and the default. `rye` answers a tone lower, as bagpipes do. `moon` answers in the minor. `ember` calls in the minor. |
+| `--retune PIPE=NOTE` | Gives a pipe another note for his breath out. Commas join several, with no spaces: `2=G4,7=C#5`. |
 | `--sleep NAME` | `light`, `sound` (the default) or `deep`. A deeper sleeper bears more rounds. |
 | `-o FILE` | Where the sound goes, as 48 kHz stereo. `-o -` prints it, and the story then goes to standard error. |
 | `--picture FILE` | Also draws the dance as an SVG, in the sky above the giant. |
@@ -54,12 +56,26 @@ strain has had one, the run is refused, and tells you how many rounds he bears.
 It exits with 2 for a wrong row, strain or option, and then saves nothing and names the first strain
 at fault. It exits with 1 if it can't save a file.
 
+## Retuning a pipe
+Any pipe from 1 to 8 can call with a note from C4 to B5, spelled as the story spells it: `A#4`, and
+not `Bb4` or `a#4`. In the rounds and the panting, whoever opens that pipe sounds the new note at
+their own octave, and the story and the picture show it. The answers stay as the scale has them. So
+do the snoring and the sigh, so that the dance still ends on the home chord.
+
+A retuning is refused if it's empty, badly written, out of range or names a pipe twice. It's also
+refused if a pipe would call with the very note that it answers with, as `5=F#4` would in barley.
+
 ## What's proved, and what's tested
 The proofs cover the score, the air and the arithmetic on whole samples, for every run that
 finishes. They stop at the reeds, whose floating-point sound is tested by listening to it.
 
 Proved:
-- Every pipe has two different notes, in every scale.
+- Every pipe has two different notes, in every scale and however it's retuned.
+- A retuning that's accepted has just the pipes and notes that you typed. Once it's read, it's refused
+  exactly if a pipe would call with its answer.
+- The rounds and the panting are recorded with a tuning in which those pipes call with those notes,
+  and every other note is the scale's. The sigh is recorded with the scale's own. A retuning doesn't
+  change who opens which pipe, or when.
 - A strain's text counts as a row exactly when it's written as above. A tune that's accepted has
   your strains, sign for sign and all of one length, and your order, which names them all and no
   other.
@@ -87,9 +103,13 @@ Only tested:
 - The reeds sound what the score and the air give them. The tests measure the two notes of a pipe,
   each villager's pitch and sag, the beating, the sag in a real round and the pure last chord in the
   samples themselves.
+- A note's name and its pitch agree, for every retuning of one pipe, and all of those can be typed.
+  Each villager sounds a retuned pipe at their own octave, and it sags. Retuning a pipe to its own
+  call changes no byte of the sound, the story or the picture.
 - How hard he blows, and that a crowd makes each pipe softer as well as flatter.
-- The command joins those parts and saves the result, with the right header. For six typed tunes, a
-  script writes down the first call and its answer from the saved WAV, with their holds and rests.
+- The command joins those parts and saves the result, with the right header. For eight typed tunes,
+  two of them retuned, a script writes down the first call and its answer from the saved WAV, with
+  their holds and rests.
 - A row without quotes is read as it's typed, or else refused. The sound, the picture and the story
   stay apart when they're sent to files, links or the standard streams.
 - Every well-written tune is accepted, and an order of your own is refused only if a strain comes
