@@ -43,6 +43,8 @@
 - The last chord's balance varies between dances, since pipes that share a note can nearly cancel.
 - The bass, the drone and the snore use a ninth pipe, which a row can't name.
 - The snoring and the sigh keep the scale's own notes, in the sound and in the picture's sky.
+- The sky isn't rescaled for a retuning, so in the moon scale the children's and the larks' highest
+  notes can cross the players' names.
 - A retuned pipe may call an octave from its answer, or with the same note as another pipe.
 - Several `--retune` options count as one, joined by commas, so none of them is dropped.
 - If chance chooses a scale that the retuning can't be used with, the run is refused, and names that
