@@ -66,38 +66,38 @@ A retuning is refused if it's empty, badly written, out of range or names a pipe
 refused if a pipe would call with the very note that it answers with, as `5=F#4` would in barley.
 
 ## What's proved, and what's tested
-The proofs cover the score, the air and the arithmetic on whole samples, for every run that
-finishes. They stop at the reeds, whose floating-point sound is tested by listening to it.
+The proofs are about the dance as it's written down (who opens which pipe, when, and for which note),
+the air that the pipes share, and the silence and level of the recording. They hold for every run that
+finishes. That the reeds then sound those notes, and that the command hands your options to the proved
+parts and saves what they make, is only tested.
 
 Proved:
 - Every pipe has two different notes, in every scale and however it's retuned.
-- A retuning that's accepted has just the pipes and notes that you typed. Once it's read, it's refused
-  exactly if a pipe would call with its answer.
-- The rounds and the panting are recorded with a tuning in which those pipes call with those notes,
-  and every other note is the scale's. The sigh is recorded with the scale's own. A retuning doesn't
-  change who opens which pipe, or when.
-- A strain's text counts as a row exactly when it's written as above. A tune that's accepted has
-  your strains, sign for sign and all of one length, and your order, which names them all and no
-  other.
+- An accepted retuning has just the pipes and notes that you typed. Once it has been read, it's
+  refused only if a pipe would call with its answer, and then it always is.
+- In the rounds and the panting, a retuned pipe is given your note for its call, and every other note
+  is the scale's. The sigh has only the scale's notes. A retuning doesn't change who opens which pipe,
+  or when.
+- A row is accepted if it's written as above, and never otherwise. An accepted tune has your strains,
+  sign for sign, and they come to one length. It has your order, which names them all and no other.
 - On both breaths of every round, the piper opens just the pipes of the strain that the order names,
   one at a time. Each opens within the first seventh of its step, stays open through its holds, and
   is covered in the last third of its last step.
-- Every strain is heard whole, as call and as answer, before he pants, or else the dance is refused.
+- Every strain is played whole, as call and as answer, before he pants, or else the dance is refused.
   A single row or the default order is never refused for this.
-- There's at least one round. Each is a breath out and then a breath in, and has all the villagers
-  of the round before and one more.
-- In the rounds and the panting, no breath lasts longer than an earlier one, or is set to a slower
-  pace. The panting is set to at least twice the first pace. Then he holds his breath for at least
-  3 s, and it's never otherwise still for more than 0.75 s.
-- The air counts every open pipe. Opening more in a breath never gives any pipe more pressure or a
-  higher pitch. A breath doesn't sag until it has more than three open. Eight that stay open for
-  120 ms put every pipe at least 30 cents below its own pitch, except after the sigh's first third.
-- Any tune ends with the sigh, and then a silence. The sigh's second half has the home note at the
-  bottom, the scale's own third, the fifth and nothing else, and every villager holds a pipe all
-  through it. In its last two fifths, neither sag nor detuning bends any pipe.
-- Every sample is zero in the still part of each breath. Setting the level clips nothing: the
-  loudest sample lands on a ceiling below full scale, and no quieter one does. Encoding the samples
-  as a WAV changes none.
+- There's at least one round. Each is a breath out and then a breath in, and has all the players of
+  the round before and one more. Each of them opens a pipe, but only the piper's tune is proved.
+- In the rounds and the panting, no breath is longer or slower than an earlier one, and he pants at
+  twice the first round's pace or more. Then he holds his breath for at least 3 s. It's never
+  otherwise still for more than 0.75 s.
+- All open pipes share the air. Opening more in a breath never gives any pipe more air or a higher
+  pitch, and a breath doesn't sag until more than three are open. Eight that stay open for 120 ms
+  pull every pipe at least 30 cents (0.3 of a semitone) flat, until the sigh begins to lift them.
+- Every dance ends with the sigh, and then a silence. The sigh's second half is the scale's home
+  chord and nothing else, with the home note at the bottom, and the whole village plays all through
+  it. In the sigh's last two fifths, the air pulls no pipe flat, and no player is set sharp or flat.
+- The recording is silent whenever his breath is still. Setting its level clips nothing, and writing
+  it as a WAV changes no sample.
 
 Only tested:
 - The reeds sound what the score and the air give them. The tests measure the two notes of a pipe,
