@@ -1,9 +1,7 @@
 # Notes
 
 ## Open questions
-- **Should a retuned pipe go back to the scale's note for the snoring and the sigh?** We take it
-  that it should, since a retuning was asked for "in the rounds and the panting". The last chord needs
-  pipes 1, 3, 4, 6 and 8, so it couldn't otherwise be the home chord unless we refused to retune them.
+None.
 
 ## Rules that must always hold
 1. Every pipe has one note for his breath out, and a different one for his breath in. A retuning
@@ -57,7 +55,7 @@
   were typed or a seed chose them. Every file peaks at 1 dB below full scale.
 - The story and the picture show letters only if there are two or more strains, even if those are
   alike. The names in the picture then never overlap.
-- An existing file is replaced. If the picture and the sound lead to the same file or stream, by
-  whatever names, the sound is kept and the run fails.
+- An existing file is replaced without asking. If the picture and the sound lead to the same file or
+  stream, by whatever names, the sound is kept and the run fails.
 - The story goes to standard output, or to standard error if the sound or the picture has taken that.
   If they take both, it isn't told. Once the sound is saved, it's told even if the picture fails.
