@@ -1,6 +1,7 @@
 // These tests run the real main on a simulated machine.
 import system { FakeEnv }
 import server/scenarios { CommandResult, read_file_bytes, run_command }
+import ./listening
 import ./rows
 
 fn with_tool(scene: fn()) { scenarios.run(main, autostart: false, scene) }
@@ -513,5 +514,73 @@ test "the help shows how to retune" with scenarios {
   with_tool(() => {
     help = run_command("--help").stdout
     expect help.contains("--retune") and help.contains("2=G4,7=C#5")
+  })
+}
+
+fn faint_in_saved_chord(scale: Scale) -> List<Text> {
+  file = read_file_bytes("dance.wav") else panic("the sound was saved")
+  sound = List.filled_by((file.size - 44) / 2, at => {
+    i16.wrap(file.le16(44 + 2 * at) else panic("a sample has two bytes"))
+  })
+
+  listening.faint_in_last_chord(sound, scale)
+}
+
+test "the piper is heard in the last chord of seed 22" with scenarios {
+  with_tool(() => {
+    expect run_command("--seed 22") == CommandResult {
+      stdout: """
+        A harvest jig in the ember scale, from seed 22
+
+        row     3   4   5   4   6   7   3   4   5   4   3   -
+        call    G4  B4  C5  B4  E5  F#5 G4  B4  C5  B4  G4  -
+        answer  B4  F#4 A4  F#4 D#4 C4  B4  F#4 A4  F#4 B4  -
+
+        0:00  The giant snores.
+        0:06  Enter the piper, at 74 beats a minute.
+        0:12  Enter the drone, at 77 beats a minute.
+        0:18  Enter the piper's twin, at 83 beats a minute.
+        0:24  Enter the reapers, at 93 beats a minute.
+        0:29  Enter the oxherd, at 106 beats a minute.
+        0:33  Enter the children, at 121 beats a minute.
+        0:37  Enter the threshers, at 137 beats a minute.
+        0:40  Enter the miller, at 155 beats a minute.
+        0:43  He stirs and pants, and the dance races.
+        0:50  He draws one enormous breath, and holds it.
+        0:56  He sighs, and the whole village plays the last chord.
+        1:06  He sleeps on.
+
+        """,
+    }
+
+    expect faint_in_saved_chord(:ember) == []
+  })
+}
+
+test "a light sleeper's jig in the moon scale ends with the whole chord" with scenarios {
+  with_tool(() => {
+    expect run_command("'468 76- | 543 1--' --scale moon --sleep light") == CommandResult {
+      stdout: """
+        A harvest jig in the moon scale
+
+        row     4   6   8   7   6   -   5   4   3   1   -   -
+        call    G4  C5  E5  D5  C5  -   B4  G4  E4  C4  -   -
+        answer  E4  C4  A3  B3  C4  -   D4  E4  C5  A4  -   -
+
+        0:00  The giant snores.
+        0:06  Enter the piper, at 74 beats a minute.
+        0:12  Enter the drone, at 80 beats a minute.
+        0:18  Enter the piper's twin, at 93 beats a minute.
+        0:23  Enter the reapers, at 112 beats a minute.
+        0:27  Enter the oxherd, at 140 beats a minute.
+        0:30  He stirs and pants, and the dance races.
+        0:36  He draws one enormous breath, and holds it.
+        0:42  He sighs, and the whole village plays the last chord.
+        0:53  He sleeps on.
+
+        """,
+    }
+
+    expect faint_in_saved_chord(:moon) == []
   })
 }
