@@ -1,7 +1,7 @@
 import ./dances
 import ./ending
 import ./giant { Sleep }
-import ./listening { cents_off, strength }
+import ./listening { cents_off, faint_in_last_chord, strength }
 import ./sketches { Sketch }
 import ./tunes
 import ./tuning { Scale }
@@ -155,6 +155,19 @@ test "the last chord comes in flat, rises into tune, and dies away" {
 
   expect heard(sound, 9500, 9600).all(sample => sample.abs() < 100.0)
   expect heard(sound, 9600, 10_300).all(sample => sample == 0.0)
+}
+
+test "every note of the last chord is heard, after any dance" (
+  sketch: Sketch,
+  scale: Scale,
+  sleep: Sleep,
+) {
+  set_time_limit(120s)
+
+  // The earlier breaths keep their times, but are quicker to record with their pipes covered.
+  var dance = dances.compose(sketch.tune(), scale, sleep)
+  for at in 0..dance.breaths.size - 1 { dance.breaths[at].notes.clear() }
+  expect faint_in_last_chord(record(dance), scale) == []
 }
 
 test "whoever opens a retuned pipe in the dance sounds its new note, and sags" {

@@ -56,6 +56,15 @@ def check(row, scale, sleep, home_hertz, *options):
     flat, true, sharp = (strength(chord, home_hertz * 2 ** (cents / 1200)) for cents in (-10, 0, 10))
     assert flat < true > sharp
 
+    # All twelve of its pitches are heard. The piper's is an octave above the home note.
+    third = 1.2 if scale == "ember" else 1.25
+    right = samples[1::2][-4 * RATE:-7 * RATE // 2]
+    for side in chord, right, [a + b for a, b in zip(chord, right)]:
+        lowest = strength(side, home_hertz / 4)
+        for ratio in 0.375, 0.5, third / 2, 0.75, 1, third, 1.5, 2, 2 * third, 3, 4:
+            weaker_db = 20 * math.log10(lowest / strength(side, home_hertz * ratio))
+            assert weaker_db <= (6 if ratio == 2 else 12), f"{row}: {home_hertz * ratio:.0f} Hz is {weaker_db:.0f} dB down"
+
 
 check("1" + "." * 31, "ember", "deep", 329.63)
 check("12345678" * 4, "rye", "deep", 392.00)
