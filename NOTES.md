@@ -23,6 +23,9 @@ None.
     opens it, and the story tells the notes that are heard.
 11. A retuning changes no answer, no other pipe, no time and nothing that a seed chooses. Naming the
     note that a pipe already calls with changes no byte of the sound, the story or the picture.
+12. Every note of the last chord is heard, in every dance. From 4 to 3.5 seconds before the file ends,
+    on the left, on the right and in mono, the piper's note is at most 6 dB weaker than the lowest of
+    its twelve pitches, and any other at most 12 dB weaker.
 
 ## Other rules
 - A row that divides into neither twos nor threes gets one more step, as a hold. One of fewer than
@@ -38,7 +41,7 @@ None.
   He never sleeps through more than nine rounds: the whole village sets him panting at full pace.
 - A panting breath plays only the first two beats of the last round's strain, and then only the
   first.
-- The last chord's balance varies between dances, since pipes that share a note can nearly cancel.
+- The sigh sounds the same in every dance of one scale, apart from the file's overall level.
 - The bass, the drone and the snore use a ninth pipe, which a row can't name.
 - The snoring and the sigh keep the scale's own notes, in the sound and in the picture's sky.
 - The sky isn't rescaled for a retuning, so in the moon scale the children's and the larks' highest

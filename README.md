@@ -103,6 +103,9 @@ Only tested:
 - The reeds sound what the score and the air give them. The tests measure the two notes of a pipe,
   each villager's pitch and sag, the beating, the sag in a real round and the pure last chord in the
   samples themselves.
+- All twelve pitches of the last chord are heard, on each side and in mono. Against the lowest, the
+  piper's is at most 6 dB weaker, and any other at most 12 dB. That's measured in all four scales, and
+  it's proved that the sigh's reeds start the same way in every dance of a scale.
 - A note's name and its pitch agree, for every retuning of one pipe, and all of those can be typed.
   Each villager sounds a retuned pipe at their own octave, and it sags. Retuning a pipe to its own
   call changes no byte of the sound, the story or the picture.

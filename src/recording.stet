@@ -2,7 +2,7 @@
 import ./air { Air }
 import ./reed { Reed, frames_per_ms }
 import ./score { Breath, Dance, Note }
-import ./tuning { Tuning }
+import ./tuning { Scale, Tuning }
 
 // Samples come in pairs, left and then right.
 const samples_per_ms = 2 * frames_per_ms
@@ -57,6 +57,17 @@ fn blown(breath: Breath, tuning: Tuning, seed: Int) -> List<i32> {
   mix.map(sample => i32((sample * 1e6).to_int() else panic("a reed's sound is finite")))
 }
 
+// A seed decides where in its swing each reed starts. Once the last chord is in tune its reeds no
+// longer drift, so those that share a pitch or an overtone can cancel for as long as it lasts.
+// These seeds leave every note strong, without a high peak that would turn the whole dance down.
+// If the sigh or a voice changes, try others until the tests pass, as about one in four will.
+table sigh_seed(scale: Scale) -> Int {
+  :barley => 499
+  :rye    => 11
+  :moon   => 540
+  :ember  => 21
+}
+
 spec fn is_loudest(sample: i32, sound: [i32]) -> Bool {
   sample != 0 and every other in sound { Int(other).abs() <= Int(sample).abs() }
 }
@@ -107,6 +118,12 @@ spec fn is_still(breaths: [Breath], at: Int) -> Bool {
 
 pub fn record(dance: Dance) -> List<i16> {
   claim before blown(breath, tuning, _) { tuning == dance.tuning_in(breath.scene) }
+
+  // Nothing but the scale decides how the sigh sounds, so the tests can listen to every one.
+  claim before blown(breath, _, seed) {
+    if breath.scene is :sigh { seed == sigh_seed(dance.tuning.scale) }
+  }
+
   claim result.size == samples_in(dance.breaths)
   claim every at in 0..result.size {
     if is_still(dance.breaths, at) { result[at] == 0 }
@@ -121,7 +138,8 @@ pub fn record(dance: Dance) -> List<i16> {
       if is_still(dance.breaths[..done], at) { sound[at] == 0 }
     }
 
-    sound.extend(blown(breath, dance.tuning_in(breath.scene), seed: sound.size))
+    seed = if breath.scene is :sigh { sigh_seed(dance.tuning.scale) } else { sound.size }
+    sound.extend(blown(breath, dance.tuning_in(breath.scene), seed))
     sound.grow_by(breath.still_ms * samples_per_ms, 0)
   }
 

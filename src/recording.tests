@@ -157,6 +157,31 @@ test "the last chord comes in flat, rises into tune, and dies away" {
   expect heard(sound, 9600, 10_300).all(sample => sample == 0.0)
 }
 
+test "every note of the last chord is heard, in every scale" {
+  scale = each(Scale.all)
+  sound = record(Dance { tuning: Tuning(scale), breaths: [ending.sigh(scale)] })
+  expect faint_in_last_chord(sound, scale) == []
+}
+
+test "the last chord beats as it comes in, and is steady once it's in tune" {
+  scale = each(Scale.all)
+  sound = record(Dance { tuning: Tuning(scale), breaths: [ending.sigh(scale)] })
+  piper_hertz = 880.0 * (F64(scale.home - 69) / 12.0).exp2()
+  expect swell(sound, 2900, piper_hertz * (-80.0 / 1200.0).exp2()) > 2.0
+  expect swell(sound, 5800, piper_hertz) < 1.1
+}
+
+// How many times stronger a pitch is at its strongest than at its weakest, over half a second.
+fn swell(sound: [i16], from_ms: Int, hertz: F64) -> F64 {
+  strengths = List
+    .filled_by(20, at => {
+      strength(heard(sound, from_ms + 20 * at, from_ms + 20 * at + 100), hertz)
+    })
+    .sorted_by(strong => strong)
+
+  strengths[19] / strengths[0]
+}
+
 test "every note of the last chord is heard, after any dance" (
   sketch: Sketch,
   scale: Scale,
