@@ -584,3 +584,11 @@ test "a light sleeper's jig in the moon scale ends with the whole chord" with sc
     expect faint_in_saved_chord(:moon) == []
   })
 }
+
+test "the help's own retuning isn't refused by chance" with scenarios {
+  with_tool(() => {
+    Random.below.answer_next(4)  // This seed's scale is rye, where pipe 2 answers with G4.
+    performed = run_command("--retune 2=G4,7=C#5 --sleep light")
+    expect performed.stderr == "" and performed.exit_code == 0
+  })
+}
