@@ -61,7 +61,14 @@ fn typed_retuning(options: Options) -> Retuning {
 }
 
 // The tune and the scale, and the seed that chose them if the user typed no row.
-fn chosen(options: Options) -> (Tune, Scale, Int?) {
+fn chosen(options: Options, retuning: Retuning) -> (Tune, Scale, Int?) {
+  // Chance never picks a scale that gets the retuning refused, if some scale would take it.
+  claim if succeeds and typed_row(options.words) is none and options.seed is none {
+    every scale: Scale {
+      if options.scale is none and scale.allows(retuning) { result.1.allows(retuning) }
+    }
+  }
+
   if typed_row(options.words) is some(typed) {
     return (tunes.parse(typed, options.order), options.scale else :barley, none)
   }
@@ -141,7 +148,7 @@ fn main() -> u8 {
     return cli.report(cli.invalid("reeds", "--retune: {problem.message}"))
   }
 
-  (tune, scale, seed) = chosen(options) catch problem {
+  (tune, scale, seed) = chosen(options, retuning) catch problem {
     return cli.report(cli.invalid("reeds", problem.text()))
   }
 

@@ -1,4 +1,5 @@
 // These tests run the real main on a simulated machine.
+import clock { FakeRandom }
 import system { FakeEnv }
 import server/scenarios { CommandResult, read_file_bytes, run_command }
 import ./listening
@@ -48,7 +49,7 @@ fn row_of(arguments: List<Text>) -> rows.Row? {
       return none
     }
 
-    chosen(options).0.strains[0]
+    chosen(options, Map()).0.strains[0]
   }
 }
 
@@ -591,4 +592,38 @@ test "the help's own retuning isn't refused by chance" with scenarios {
     performed = run_command("--retune 2=G4,7=C#5 --sleep light")
     expect performed.stderr == "" and performed.exit_code == 0
   })
+}
+
+// What these arguments choose: the tune, the scale and the seed that the story tells.
+fn choice_for(arguments: List<Text>) -> (Tune, Scale, Int?) {
+  with Env = FakeEnv { arguments, trusts_arguments: true } {
+    options = cli.read<Options>("reeds")
+    chosen(options, typed_retuning(options))
+  }
+}
+
+// A retuning that this scale refuses, and the other three take.
+table clash_in(scale: Scale) -> Str {
+  :barley => "5=F#4"
+  :rye    => "2=G4"
+  :moon   => "3=C5"
+  :ember  => "1=D#5"
+}
+
+test "chance chooses among all the scales that take the retuning, and its seed chooses the same" {
+  with Random = FakeRandom.new() {
+    clashing = Scale.all.filter(_ => each(false, true))
+    if clashing.size == Scale.all.size { return }
+
+    var arguments: List<Text> = ["--strains", each("1", "4")], picked = Set<Scale>()
+    for scale in clashing { arguments += ["--retune", "{clash_in(scale)}"] }
+    for _ in 0..60 {
+      choice = choice_for(arguments)
+      seed = choice.2 else panic("chance tells its seed")
+      expect choice_for(arguments + ["--seed", "{seed}"]) == choice
+      picked.add(choice.1)
+    }
+
+    expect picked == Set.of(Scale.all).difference(Set.of(clashing))
+  }
 }
