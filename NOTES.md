@@ -26,6 +26,9 @@ None.
 12. Every note of the last chord is heard, in every dance. From 4 to 3.5 seconds before the file ends,
     on the left, on the right and in mono, the piper's note is at most 6 dB weaker than the lowest of
     its twelve pitches, and any other at most 12 dB weaker.
+13. Chance never picks a scale that gets the retuning refused, if some scale would take it. The seed
+    that the story tells makes the same file again with the same options.
+14. Every seed goes on choosing the same strains and scale.
 
 ## Other rules
 - A row that divides into neither twos nor threes gets one more step, as a hold. One of fewer than
@@ -48,8 +51,8 @@ None.
   notes can cross the players' names.
 - A retuned pipe may call an octave from its answer, or with the same note as another pipe.
 - Several `--retune` options count as one, joined by commas, so none of them is dropped.
-- If chance chooses a scale that the retuning can't be used with, the run is refused, and names that
-  scale. It doesn't choose again.
+- Chance draws again only for a retuning, and never for an order that leaves a strain unheard. Each
+  seed that suits is as likely as another. A fault in the order is named before a retuning's clash.
 - Three open pipes don't sag, and more do.
 - There's no echo, since it would sound while his breath is still.
 - A seed's strains all differ, are as long as A and end with A's last quarter. Asking for more of

@@ -64,6 +64,8 @@ do the snoring and the sigh, so that the dance still ends on the home chord.
 
 A retuning is refused if it's empty, badly written, out of range or names a pipe twice. It's also
 refused if a pipe would call with the very note that it answers with, as `5=F#4` would in barley.
+If you give no row, seed or scale, chance chooses among the seeds whose scale can take your retuning,
+so it's refused only if no scale can.
 
 ## What's proved, and what's tested
 The proofs are about the dance as it's written down (who opens which pipe, when, and for which note),
@@ -75,6 +77,7 @@ Proved:
 - Every pipe has two different notes, in every scale and however it's retuned.
 - An accepted retuning has just the pipes and notes that you typed. Once it has been read, it's
   refused only if a pipe would call with its answer, and then it always is.
+- If you give no row, seed or scale, chance picks a scale that takes your retuning, if any would.
 - In the rounds and the panting, a retuned pipe is given your note for its call, and every other note
   is the scale's. The sigh has only the scale's notes. A retuning doesn't change who opens which pipe,
   or when.
@@ -122,6 +125,7 @@ Only tested:
   As he pants, the piper plays the opening of the last round's strain at the pace that's set.
 - Once the drone has joined, in the second round, the held breath (3.4 s) is by far the longest
   silence. Before that your rests are silent too, and can be longer: 8.3 s for `1` and 31 rests.
+- Chance can pick each scale that takes your retuning, and its seed chooses the same again.
 - The seeds, the story and the picture.
 
 Checked at run time:

@@ -60,6 +60,20 @@ fn typed_retuning(options: Options) -> Retuning {
   if options.retune.is_empty() { Map() } else { retunings.parse(options.retune.join(",")) }
 }
 
+fn leaves_scale_to_chance(options: Options) -> Bool {
+  typed_row(options.words) is none and options.seed is none and options.scale is none
+}
+
+// Chance draws again while its seed's scale would get the retuning refused, unless they all would.
+fn chance_seed(options: Options, retuning: Retuning) -> Int {
+  is_choosy = leaves_scale_to_chance(options) and Scale.all.any(scale => scale.can_take(retuning))
+  loop {
+    seed = Random.below(100_000)
+    scale = seeds.choose(seed, options.strains else 1).scale
+    if not is_choosy or scale.can_take(retuning) { return seed }
+  }
+}
+
 // The tune and the scale, and the seed that chose them if the user typed no row.
 fn chosen(options: Options, retuning: Retuning) -> (Tune, Scale, Int?) {
   // Chance never picks a scale that gets the retuning refused, if some scale would take it.
@@ -73,7 +87,7 @@ fn chosen(options: Options, retuning: Retuning) -> (Tune, Scale, Int?) {
     return (tunes.parse(typed, options.order), options.scale else :barley, none)
   }
 
-  seed = options.seed else Random.below(100_000)
+  seed = options.seed else chance_seed(options, retuning)
   choice = seeds.choose(seed, options.strains else 1)
   (tunes.of(choice.strains, options.order), options.scale else choice.scale, seed)
 }
@@ -157,7 +171,13 @@ fn main() -> u8 {
   }
 
   dance.retune(retuning) catch clash {
-    return cli.report(cli.invalid("reeds", "--retune: {clash}"))
+    reason: LogLine = if leaves_scale_to_chance(options) {
+      "no scale can take it, since in each a pipe would call with the note that it answers with"
+    } else {
+      clash.text()
+    }
+
+    return cli.report(cli.invalid("reeds", "--retune: {reason}"))
   }
 
   perform(tune, dance, seed, options) catch e { return io.report(1, "reeds: {e}") }

@@ -627,3 +627,24 @@ test "chance chooses among all the scales that take the retuning, and its seed c
     expect picked == Set.of(Scale.all).difference(Set.of(clashing))
   }
 }
+
+test "a retuning that no scale can take is refused, without naming chance's scale" with scenarios {
+  with_tool(() => {
+    expect refusal_of("--retune 1=A4,2=B4,3=B4")
+      == "reeds: --retune: no scale can take it, since in each a pipe would call "
+        + "with the note that it answers with (see --help)\n"
+  })
+}
+
+test "a row, a seed, a scale or an order that's given is still refused" with scenarios {
+  with_tool(() => {
+    for given in ["--seed 4", "--scale rye", "1346 --scale rye"] {
+      expect refusal_of("{given} --retune 2=G4,7=C#5")
+        == "reeds: --retune: pipe 2 answers with that note in the rye scale, "
+          + "and has to call with another (see --help)\n"
+    }
+
+    expect refusal_of("--strains 2 --order AAAAAAAAB --sleep light --retune 2=G4,7=C#5")
+      .contains("strain B is never reached")
+  })
+}

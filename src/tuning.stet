@@ -109,6 +109,13 @@ pub fn Scale.retuned(self, retuning: Retuning) -> Tuning {
   Tuning { scale: self, outward }
 }
 
+pub fn Scale.can_take(self, retuning: Retuning) -> Bool {
+  claim result == @allows(retuning)
+
+  _ = @retuned(retuning) catch Clash { .. } { return false }
+  true
+}
+
 // Just intonation, so that a chord with enough air doesn't beat at all.
 const pure_ratios: [(Int, Int); 12] = [
   (1, 1),
