@@ -1,5 +1,6 @@
 import ./dances
 import ./giant { Sleep }
+import ./retunings
 
 test "the picture has a stroke for every note, and a gust for every breath" {
   tune = tunes.parse(each("1", "8.", "1346-54.", "1-3-5-7"))
@@ -84,4 +85,106 @@ test "a retuned pipe is named anew, and its calls move in the sky while they dan
       expect (before[number] - after[number]).is_near(rise, 0.01)
     }
   }
+}
+
+// A rectangle that holds something in the picture.
+data Patch { what: Text, left: F64, right: F64, top: F64, bottom: F64 }
+
+fn Patch.touches(self, other: Patch) -> Bool {
+  @left <= other.right and other.left <= @right and @top <= other.bottom and other.top <= @bottom
+}
+
+fn patch_around(what: Str, points: [(F64, F64)], stroke_width: F64) -> Patch {
+  xs = points.map(point => point.0).sorted_by(x => x)
+  ys = points.map(point => point.1).sorted_by(y => y)
+  Patch {
+    what,
+    left: xs[0] - stroke_width / 2.0,
+    right: xs[xs.size - 1] + stroke_width / 2.0,
+    top: ys[0] - stroke_width / 2.0,
+    bottom: ys[ys.size - 1] + stroke_width / 2.0,
+  }
+}
+
+fn attribute(tag: Str, name: Str) -> Str? {
+  rest = try tag.cut_text(" {name}=").1
+  rest.split_in(quotes).get(1)
+}
+
+const separators = ascii_set(", ()")
+
+fn numbers(tag: Str, name: Str) -> List<F64> {
+  listed = attribute(tag, name) else panic("the tag has no such attribute")
+  listed.split_in(separators).filter_map(word => word.to_float())
+}
+
+// All that's written in the picture, but for the numbers on the pipes, which cover what's behind.
+fn words_in(svg: Str) -> List<Patch> {
+  var words = List<Patch>()
+  pieces = svg.split_text("<text").list()
+  var group = ""
+  for at in 1..pieces.size {
+    if pieces[at - 1].split_text("<g ").list() is [_, .., last] { group = " {last.cut('>').0}" }
+    (tag, some(rest)) = pieces[at].cut_text("</text>").0.cut('>') else panic("a tag ends")
+    text = ">{rest}".split('<').map(part => "{part.cut('>').1 else ""}").join("")
+    if text.to_int() is not none { continue }
+
+    // This leaves room for a wide font.
+    size = numbers(tag + group, "font-size")[0]
+    width = 0.8 * size * F64(text.size)
+    is_centered = attribute(tag + group, "text-anchor") == "middle"
+    left = numbers(tag, "x")[0] - if is_centered { width / 2.0 } else { 0.0 }
+    y = numbers(tag, "y")[0]
+    words.push(Patch {
+      what: text,
+      left,
+      right: left + width,
+      top: y - size,
+      bottom: y + size / 3.0,
+    })
+  }
+
+  words
+}
+
+fn notes_in(svg: Str) -> List<Patch> {
+  svg.split('<').filter(tag => tag.starts_with("polyline")).map(tag => {
+    points = numbers(tag, "points").chunks(2).map(point => (point[0], point[1]))
+    patch_around("a note", points, numbers(tag, "stroke-width")[0])
+  })
+}
+
+fn barley_in(svg: Str) -> List<Patch> {
+  svg.split('<').filter(tag => tag.starts_with("path d=\"M0 0v")).map(tag => {
+    [x, y, degrees] = numbers(tag, "transform") else panic("a stalk is moved and then turned")
+    lean = degrees.to_radians()
+    patch_around("barley", [(x, y), (x + 25.0 * lean.sin(), y - 25.0 * lean.cos())], 2.2)
+  })
+}
+
+// Reads a picture back, and lists the words that a note or a stalk of barley touches.
+fn spoiled_words(dance: Dance) -> List<Text> {
+  svg = draw(dance, "A harvest reel in the barley scale, from seed {Int.min_value()}")
+  words = words_in(svg)
+  notes = notes_in(svg)
+  stalks = barley_in(svg)
+  expect words.size == 2 + names_in(dance).size + 2 * 8
+  expect notes.size == dance.breaths.sum(breath => breath.notes.size) and stalks.size > 200
+
+  marks = notes + stalks
+  words.filter_map(word => {
+    mark = try marks.first_where(mark => mark.touches(word))
+    "{mark.what} touches {word.what}"
+  })
+}
+
+test "high retuned notes stay clear of the players' names" {
+  scale: tuning.Scale = each(:barley, :moon)
+  var dance = dances.compose(tunes.parse("1346-54. / 8767 6-4."), scale, :deep)
+  dance.retune(retunings.parse("4=B5,6=A#5,8=B5" + if scale is :barley { ",1=C4" } else { "" }))
+  expect spoiled_words(dance) == []
+}
+
+test "the barley stays clear of the pipes' note names" {
+  expect spoiled_words(dances.compose(tunes.parse("1346"), :barley, :sound)) == []
 }
