@@ -1,6 +1,7 @@
 import ./dances
 import ./giant { Sleep }
 import ./retunings
+import ./sketches { Sketch }
 
 test "the picture has a stroke for every note, and a gust for every breath" {
   tune = tunes.parse(each("1", "8.", "1346-54.", "1-3-5-7"))
@@ -187,4 +188,50 @@ test "high retuned notes stay clear of the players' names" {
 
 test "the barley stays clear of the pipes' note names" {
   expect spoiled_words(dances.compose(tunes.parse("1346"), :barley, :sound)) == []
+}
+
+test "no note and no barley touches a word, in any picture" (
+  sketch: Sketch,
+  scale: tuning.Scale,
+  sleep: Sleep,
+  retuning: tuning.Retuning,
+) {
+  var dance = dances.compose(sketch.tune(), scale, sleep)
+  dance.retune(retuning) catch tuning.Clash { .. } { return }
+  expect spoiled_words(dance) == []
+}
+
+// No scale answers with a B5 or a G#4, and G#4 has one of the widest names.
+test "no word is touched when the whole village plays the highest note, or the widest name" {
+  var dance =
+    dances.compose(tunes.parse(each("1.......", "1... / 8...")), each(tuning.Scale.all), :deep)
+  midi: tuning.CallNote = each(83, 68)
+  dance.retune(Map.of([1, 2, 3, 4, 5, 6, 7, 8], pipe => (pipe, midi)))
+  expect names_in(dance).size == 9 and spoiled_words(dance) == []
+}
+
+test "equal intervals have equal heights, from the snore to the highest note" {
+  var dance = dances.compose(tunes.parse("12345678"), each(tuning.Scale.all), :deep)
+  dance.retune(retunings.parse("4=B5,6=A#5,8=B5,1=C4"))
+
+  var drawn = List<(F64, F64)>()
+  for at, group in sky_of_notes(dance) {
+    breath = dance.breaths[at]
+    airs = air.of(breath)
+    for number, depth in depths_in(group) {
+      note = breath.notes[number]
+      degree = dance.tuning_in(breath.scene).degree(note.pipe, breath.way)
+      cents = 1200 * note.player.octave + 100 * degree + airs[note.from].bend_cents(note)
+      drawn.push((F64(cents), depth))
+    }
+  }
+
+  drawn.sort_by(point => point.0)
+  (low_cents, low_depth) = drawn[0]
+  (high_cents, high_depth) = drawn[drawn.size - 1]
+  expect low_depth - high_depth > 300.0
+  for (cents, depth) in drawn {
+    share = (cents - low_cents) / (high_cents - low_cents)
+    expect depth.is_near(low_depth + share * (high_depth - low_depth), 0.11)
+  }
 }
