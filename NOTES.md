@@ -29,6 +29,8 @@ None.
 13. Chance never picks a scale that gets the retuning refused, if some scale would take it. The seed
     that the story tells makes the same file again with the same options.
 14. Every seed goes on choosing the same strains and scale.
+15. In the picture, no note touches a player's name, the title or the caption, and no barley touches
+    a pipe's note names. Every note is drawn, with equal heights for equal intervals.
 
 ## Other rules
 - A row that divides into neither twos nor threes gets one more step, as a hold. One of fewer than
@@ -47,8 +49,7 @@ None.
 - The sigh sounds the same in every dance of one scale, apart from the file's overall level.
 - The bass, the drone and the snore use a ninth pipe, which a row can't name.
 - The snoring and the sigh keep the scale's own notes, in the sound and in the picture's sky.
-- The sky isn't rescaled for a retuning, so in the moon scale the children's and the larks' highest
-  notes can cross the players' names.
+- The sky has one scale of heights for every dance, with room for the highest retuned note.
 - A retuned pipe may call an octave from its answer, or with the same note as another pipe.
 - Several `--retune` options count as one, joined by commas, so none of them is dropped.
 - Chance draws again only for a retuning, and never for an order that leaves a strain unheard. Each

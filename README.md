@@ -126,7 +126,7 @@ Only tested:
 - Once the drone has joined, in the second round, the held breath (3.4 s) is by far the longest
   silence. Before that your rests are silent too, and can be longer: 8.3 s for `1` and 31 rests.
 - Chance can pick each scale that takes your retuning, and its seed chooses the same again.
-- The seeds, the story and the picture.
+- The seeds, the story and the picture, in which no note and no barley touches a word.
 
 Checked at run time:
 - A step lasts at least 20 ms, which the proofs about the rounds rely on. The noisiest tunes in the

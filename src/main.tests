@@ -648,3 +648,112 @@ test "a row, a seed, a scale or an order that's given is still refused" with sce
       .contains("strain B is never reached")
   })
 }
+
+test "a dance that's retuned high and low is told, drawn and ended in full" with scenarios {
+  with_tool(() => {
+    arguments = "'1346-54. / 8767 6-4.' --sleep deep --retune 4=B5,6=A#5,8=B5,1=C4 --picture a.svg"
+    expect run_command(arguments) == CommandResult {
+      stdout: """
+        A harvest reel in the barley scale
+
+        row A   1   3   4   6   -   5   4   .
+        call    C4  F#4 B5  A#5 -   B4  B5  .
+        answer  C#5 A4  E4  C#4 -   F#4 E4  .
+
+        row B   8   7   6   7   6   -   4   .
+        call    B5  E5  A#5 E5  A#5 -   B5  .
+        answer  A3  B3  C#4 B3  C#4 -   E4  .
+
+        0:00  The giant snores.
+        0:06  Enter the piper for strain A, at 111 beats a minute.
+        0:10  Enter the drone for strain B, at 114 beats a minute.
+        0:14  Enter the piper's twin for strain A, at 120 beats a minute.
+        0:18  Enter the reapers for strain B, at 131 beats a minute.
+        0:22  Enter the oxherd for strain A, at 147 beats a minute.
+        0:25  Enter the children for strain B, at 165 beats a minute.
+        0:27  Enter the threshers for strain A, at 186 beats a minute.
+        0:30  Enter the miller for strain B, at 208 beats a minute.
+        0:32  Enter the larks for strain A, at 232 beats a minute.
+        0:34  He stirs and pants, and the dance races.
+        0:39  He draws one enormous breath, and holds it.
+        0:45  He sighs, and the whole village plays the last chord.
+        0:55  He sleeps on.
+
+        """,
+    }
+
+    expect read_file_bytes("a.svg") is some(file) and file.starts_with("<svg")
+    expect faint_in_saved_chord(:barley) == []
+  })
+}
+
+test "a dance with the highest notes of all is told, drawn and ended in full" with scenarios {
+  with_tool(() => {
+    arguments =
+      "'1346-54. / 8767 6-4.' --scale moon --sleep deep --retune 4=B5,6=A#5,8=B5 --picture a.svg"
+    expect run_command(arguments) == CommandResult {
+      stdout: """
+        A harvest reel in the moon scale
+
+        row A   1   3   4   6   -   5   4   .
+        call    C4  E4  B5  A#5 -   B4  B5  .
+        answer  A4  C5  E4  C4  -   D4  E4  .
+
+        row B   8   7   6   7   6   -   4   .
+        call    B5  D5  A#5 D5  A#5 -   B5  .
+        answer  A3  B3  C4  B3  C4  -   E4  .
+
+        0:00  The giant snores.
+        0:06  Enter the piper for strain A, at 111 beats a minute.
+        0:10  Enter the drone for strain B, at 114 beats a minute.
+        0:14  Enter the piper's twin for strain A, at 120 beats a minute.
+        0:18  Enter the reapers for strain B, at 131 beats a minute.
+        0:22  Enter the oxherd for strain A, at 147 beats a minute.
+        0:25  Enter the children for strain B, at 165 beats a minute.
+        0:27  Enter the threshers for strain A, at 186 beats a minute.
+        0:30  Enter the miller for strain B, at 208 beats a minute.
+        0:32  Enter the larks for strain A, at 232 beats a minute.
+        0:34  He stirs and pants, and the dance races.
+        0:39  He draws one enormous breath, and holds it.
+        0:45  He sighs, and the whole village plays the last chord.
+        0:55  He sleeps on.
+
+        """,
+    }
+
+    expect read_file_bytes("a.svg") is some(file) and file.starts_with("<svg")
+    expect faint_in_saved_chord(:moon) == []
+  })
+}
+
+test "a tune that's retuned to another key still ends with the whole home chord" with scenarios {
+  with_tool(() => {
+    arguments = "1346 --retune 1=C4,3=G4"
+    expect run_command(arguments) == CommandResult {
+      stdout: """
+        A harvest reel in the barley scale
+
+        row     1   3   4   6
+        call    C4  G4  A4  D5
+        answer  C#5 A4  E4  C#4
+
+        0:00  The giant snores.
+        0:06  Enter the piper, at 111 beats a minute.
+        0:10  Enter the drone, at 115 beats a minute.
+        0:14  Enter the piper's twin, at 125 beats a minute.
+        0:18  Enter the reapers, at 139 beats a minute.
+        0:21  Enter the oxherd, at 163 beats a minute.
+        0:24  Enter the children, at 188 beats a minute.
+        0:26  Enter the threshers, at 217 beats a minute.
+        0:28  Enter the miller, at 247 beats a minute.
+        0:30  He stirs and pants, and the dance races.
+        0:34  He draws one enormous breath, and holds it.
+        0:40  He sighs, and the whole village plays the last chord.
+        0:51  He sleeps on.
+
+        """,
+    }
+
+    expect faint_in_saved_chord(:barley) == []
+  })
+}

@@ -10,8 +10,10 @@ const giant: Html = embed "giant.svg"
 
 const left_edge = 70.0
 const sky_width = 1460.0
-const home_height = 335.0
-const semitone_height = 6.0
+
+// Every note fits between the players' names and the wind, up to the larks' B6 in the moon scale.
+const home_height = 351.0
+const semitone_height = 5.6
 
 // A note's curve has a point this often.
 const point_ms = 30
@@ -96,12 +98,27 @@ fn chest_y(x: F64) -> F64 {
   }
 }
 
+// Where a pipe stands, and the line that its call's name is written on. Its answer's is below that.
+data Stand { x: Int, top: Int, foot: Int, call_line: Int }
+
+const stands: List<Stand> = List.filled_by(8, at => {
+  foot = 722 + 4 * at
+  Stand { x: 560 + 56 * at, top: 640 + 7 * at, foot, call_line: foot + 36 }
+})
+
+// Whether a stalk that's rooted here could touch a pipe's note names. They reach 20 to each side
+// and 15 above their line, and a stalk leans by up to 11.
+fn is_among_names(x: F64, y: F64) -> Bool {
+  stands.any(stand => (x - F64(stand.x)).abs() < 31.0 and y > F64(stand.call_line - 17))
+}
+
 fn barley() -> List<Html> {
   var rng = random.new(1), stalks = List<Html>()
   for _ in 0..260 {
     x = 500.0 + 520.0 * rng.float()
     y = chest_y(x) + 6.0 + 40.0 * rng.float()
     lean = rng.between(-12, 22)
+    if is_among_names(x, y) { continue }
     stalks.push("""
       <path d="M0 0v-13M0-16v-1M0-20v-1M0-24v-1" transform="translate({x.to_fixed(0)} {y.to_fixed(0)}) rotate({lean})"/>
       """)
@@ -114,14 +131,12 @@ fn barley() -> List<Html> {
 fn pipes(tuning: Tuning) -> List<Html> {
   List.filled_by(8, at => {
     pipe = at + 1
-    x = 560 + 56 * at
-    top = 640 + 7 * at
-    foot = 722 + 4 * at
+    Stand { x, top, foot, call_line } = stands[at]
     html: Html = """
       <rect x="{x - 7}" y="{top}" width="14" height="{foot - top}" rx="3" fill="#f3e6c4" stroke="#5a3428"/>
       <text x="{x}" y="{top + 17}" fill="#38241f">{pipe}</text>
-      <text x="{x}" y="{foot + 36}" fill="{color(:outward)}">{tuning.note_name(pipe, :outward)}</text>
-      <text x="{x}" y="{foot + 54}" fill="{color(:inward)}">{tuning.note_name(pipe, :inward)}</text>
+      <text x="{x}" y="{call_line}" fill="{color(:outward)}">{tuning.note_name(pipe, :outward)}</text>
+      <text x="{x}" y="{call_line + 18}" fill="{color(:inward)}">{tuning.note_name(pipe, :inward)}</text>
       """
     html
   })
