@@ -45,3 +45,10 @@ code=0
 "$PROGRAM" 9 2> complaint || code=$?
 test "$code" = 2
 grep -q 'pipes 1 to 8' complaint
+
+# A story that can't be printed is a failure like any other, and the sound is still saved.
+code=0
+"$PROGRAM" 1346 --scale ember -o untold.wav > /dev/full 2> complaint || code=$?
+test "$code" = 1
+grep -q '^reeds: .*the disk is full' complaint
+cmp dance.wav untold.wav
