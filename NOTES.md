@@ -66,3 +66,5 @@ None.
   stream, by whatever names, the sound is kept and the run fails.
 - The story goes to standard output, or to standard error if the sound or the picture has taken that.
   If they take both, it isn't told. Once the sound is saved, it's told even if the picture fails.
+- If both the picture and the story fail, each is reported. A story that has gone to standard error
+  and is lost there doesn't fail the run.

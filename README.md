@@ -54,7 +54,9 @@ strain has had one, the run is refused, and tells you how many rounds he bears.
 | `--picture FILE` | Also draws the dance as an SVG, in the sky above the giant. |
 
 It exits with 2 for a wrong row, strain or option, and then saves nothing and names the first strain
-at fault. It exits with 1 if it can't save a file.
+at fault. It exits with 1 if it can't save a file or write to standard output, and says why. If only
+the story is lost, the sound and the picture are still saved. A reader that leaves a pipe early ends
+it quietly, by SIGPIPE.
 
 ## Retuning a pipe
 Any pipe from 1 to 8 can call with a note from C4 to B5, spelled as the story spells it: `A#4`, and
@@ -117,7 +119,8 @@ Only tested:
   two of them retuned, a script writes down the first call and its answer from the saved WAV, with
   their holds and rests.
 - A row without quotes is read as it's typed, or else refused. The sound, the picture and the story
-  stay apart when they're sent to files, links or the standard streams.
+  stay apart when they're sent to files, links or the standard streams. A full or closed standard
+  output is reported, and loses no file.
 - Every well-written tune is accepted, and an order of your own is refused only if a strain comes
   too late. A refusal names the first strain at fault, and saves nothing.
 - Any tune gets at least five rounds, each with more notes than the earlier ones of its strain, and

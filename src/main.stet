@@ -114,9 +114,20 @@ fn free_stream(outputs: [Path?]) -> Stream? {
   none
 }
 
+// A print never fails, so without this, lost output would end the run with 101, as a crash does.
+// If a pipe's reader has left, the runtime ends the run quietly.
+fn check_printed() {
+  if Stdout.flush() is :failed(reason) and reason is not :closed {
+    fail error.other("couldn't write to standard output: {reason}")
+  }
+}
+
 fn tell(told: Str, stream: Stream?) {
   match stream {
-    some(:standard_output) => Console.print(told)
+    some(:standard_output) => {
+      Console.print(told)
+      check_printed()
+    }
     some(:standard_error) => io.print_error(told)
     none => {}
   }
@@ -148,7 +159,7 @@ fn perform(tune: Tune, dance: Dance, seed: Int?, options: Options) {
   if options.picture is some(file) {
     drawing = picture.draw(dance, story.title(tune, seed, dance.tuning.scale))
     save_picture(drawing, file.path(), sound_path) catch e {
-      tell(told, story_stream)
+      tell(told, story_stream) catch untold { Log.line("reeds: {untold}") }
       fail e
     }
   }
@@ -156,8 +167,15 @@ fn perform(tune: Tune, dance: Dance, seed: Int?, options: Options) {
   tell(told, story_stream)
 }
 
+// Prints the help or what's wrong with the options, and returns the exit code.
+fn report_usage(usage: cli.Error) -> u8 {
+  code = cli.report(usage)
+  check_printed() catch e { return io.report(1, "reeds: {e}") }
+  code
+}
+
 fn main() -> u8 {
-  options = cli.read<Options>("reeds") catch e { return cli.report(e) }
+  options = cli.read<Options>("reeds", prints_help: false) catch e { return report_usage(e) }
   retuning = typed_retuning(options) catch problem {
     return cli.report(cli.invalid("reeds", "--retune: {problem.message}"))
   }

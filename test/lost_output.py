@@ -18,11 +18,11 @@ RUNS = [
 ]
 
 
-def run(arguments, redirection="", stdout=subprocess.DEVNULL):
+def run(arguments, redirection="", stdout=subprocess.DEVNULL, **options):
     """Returns the exit code, the lines on standard error, and the files that were saved."""
     done = subprocess.run(
         ["sh", "-c", f'exec "$@" {redirection}', "sh", PROGRAM, *arguments],
-        stdout=stdout, stderr=subprocess.PIPE, text=True)
+        stdout=stdout, stderr=subprocess.PIPE, text=True, **options)
     saved = {name: Path(name).read_bytes() for name in ("dance.wav", "a.svg") if Path(name).exists()}
     for name in saved:
         os.remove(name)
@@ -49,3 +49,8 @@ for arguments, names, faults in RUNS:
     os.close(writing)
     assert (code, complaints) == (-signal.SIGPIPE, []), f"{' '.join(arguments)}: {code}, {complaints}"
     assert saved == files
+
+# It's just as quiet if SIGPIPE is ignored, as Python has it.
+reading, writing = os.pipe()
+os.close(reading)
+assert run(DANCE, stdout=writing, restore_signals=False) == (141, [], {"dance.wav": WHOLE["dance.wav"]})
