@@ -180,6 +180,11 @@ pub fn compose(tune: Tune, scale: Scale, sleep: Sleep) -> Dance {
     ending.ends_at_home(result.breaths[result.breaths.size - 1], scale)
   }
 
+  // Every dance of a scale ends with the same sigh, which is the one that the tests listen to.
+  claim if succeeds {
+    result.breaths[result.breaths.size - 1] == ending.sigh(scale)
+  }
+
   claim if succeeds { rules.never_slows(result.breaths) }
   claim if succeeds {
     any rounds in 1..=9 { rules.runs_its_course(result.breaths, tune, rounds) }
