@@ -38,9 +38,9 @@ option, and no option can follow a bare `--`.
 threes gets an extra hold, and one of under eight steps is repeated. After that, all must be as long
 as A, so `13 / 8765432` is fine (8 and 8), and `123 / 123456` isn't (9 and 12).
 
-A round plays one strain, as call and then as answer, and he pants on the opening of the last
-round's. The story and the picture give each round's letter. If the rounds would end before some
-strain has had one, the run is refused, and tells you how many rounds he bears.
+A round is one breath out and one in. It plays one strain, as call and then as answer, and he pants
+on the opening of the last round's. The story and the picture give each round's letter. If the rounds
+would end before some strain has had one, the run is refused, and tells you how many rounds he bears.
 
 | Option | What it does |
 |-|-|
@@ -52,6 +52,8 @@ strain has had one, the run is refused, and tells you how many rounds he bears.
 | `--sleep NAME` | `light`, `sound` (the default) or `deep`. A deeper sleeper bears more rounds. |
 | `-o FILE` | Where the sound goes, as 48 kHz stereo. `-o -` prints it, and the story then goes to standard error. |
 | `--picture FILE` | Also draws the dance as an SVG, in the sky above the giant. |
+
+An existing file is replaced without asking.
 
 It exits with 2 for a wrong row, strain or option, and then saves nothing and names the first strain
 at fault. It exits with 1 if it can't save a file or write to standard output, and says why. If only
