@@ -4,8 +4,14 @@ import system { FakeEnv }
 import server/scenarios { CommandResult, read_file_bytes, run_command }
 import ./listening
 import ./rows
+import ./stories { Story }
 
 fn with_tool(scene: fn()) { scenarios.run(main, autostart: false, scene) }
+
+// Expects a run to succeed, and to print this whole story and nothing else.
+fn expect_story(arguments: Str, told: Story) {
+  expect run_command(arguments) == CommandResult { stdout: told.text() }
+}
 
 test "a row goes out as a call and comes home as an answer" with scenarios {
   with_tool(() => {
@@ -122,72 +128,14 @@ test "chance's seed is told even if the picture can't be saved" with scenarios {
 
 test "two strains take turns" with scenarios {
   with_tool(() => {
-    expect run_command("'1346-54. / 8767 6-4.'") == CommandResult {
-      stdout: """
-        A harvest reel in the barley scale
-
-        row A   1   3   4   6   -   5   4   .
-        call    D4  F#4 A4  D5  -   B4  A4  .
-        answer  C#5 A4  E4  C#4 -   F#4 E4  .
-
-        row B   8   7   6   7   6   -   4   .
-        call    F#5 E5  D5  E5  D5  -   A4  .
-        answer  A3  B3  C#4 B3  C#4 -   E4  .
-
-        0:00  The giant snores.
-        0:06  Enter the piper for strain A, at 111 beats a minute.
-        0:10  Enter the drone for strain B, at 115 beats a minute.
-        0:14  Enter the piper's twin for strain A, at 125 beats a minute.
-        0:18  Enter the reapers for strain B, at 138 beats a minute.
-        0:21  Enter the oxherd for strain A, at 161 beats a minute.
-        0:24  Enter the children for strain B, at 187 beats a minute.
-        0:26  Enter the threshers for strain A, at 214 beats a minute.
-        0:29  Enter the miller for strain B, at 245 beats a minute.
-        0:30  He stirs and pants, and the dance races.
-        0:35  He draws one enormous breath, and holds it.
-        0:41  He sighs, and the whole village plays the last chord.
-        0:51  He sleeps on.
-
-        """,
-    }
+    expect_story("'1346-54. / 8767 6-4.'", Story { ..stories.two_strains, letters: "ABABABAB" })
   })
 }
 
 test "four strains of one length are all heard, even by a light sleeper" with scenarios {
   with_tool(() => {
-    expect run_command("13 / 8765432 / 4... / 6--8 --sleep light --scale rye") == CommandResult {
-      stdout: """
-        A harvest reel in the rye scale
-
-        row A   1   3
-        call    G4  B4
-        answer  A4  F4
-
-        row B   8   7   6   5   4   3   2
-        call    B5  A5  G5  F5  D5  B4  A4
-        answer  A5  D5  F5  G5  C5  F4  G4
-
-        row C   4   .   .   .
-        call    D5  .   .   .
-        answer  C5  .   .   .
-
-        row D   6   -   -   8
-        call    G5  -   -   B5
-        answer  F5  -   -   A5
-
-        0:00  The giant snores.
-        0:06  Enter the piper for strain A, at 111 beats a minute.
-        0:10  Enter the drone for strain B, at 120 beats a minute.
-        0:14  Enter the piper's twin for strain C, at 139 beats a minute.
-        0:17  Enter the reapers for strain D, at 155 beats a minute.
-        0:20  Enter the oxherd for strain A, at 204 beats a minute.
-        0:22  He stirs and pants, and the dance races.
-        0:26  He draws one enormous breath, and holds it.
-        0:32  He sighs, and the whole village plays the last chord.
-        0:43  He sleeps on.
-
-        """,
-    }
+    arguments = "13 / 8765432 / 4... / 6--8 --sleep light --scale rye"
+    expect_story(arguments, Story { ..stories.four_strains, letters: "ABCDA" })
   })
 }
 
@@ -211,105 +159,20 @@ test "a strain that's empty or of another length is refused by name" with scenar
 
 test "the rounds follow the order, and start it again" with scenarios {
   with_tool(() => {
-    expect run_command(
-      "'468 76- | 543 1-- / 8.8 6.6 | 4.3 1. / 1-3 4-6' --order baac --scale ember --sleep deep"
-    )
-      == CommandResult {
-        stdout: """
-          A harvest jig in the ember scale
-
-          row A   4   6   8   7   6   -   5   4   3   1   -   -
-          call    B4  E5  G5  F#5 E5  -   C5  B4  G4  E4  -   -
-          answer  F#4 D#4 B3  C4  D#4 -   A4  F#4 B4  D#5 -   -
-
-          row B   8   .   8   6   .   6   4   .   3   1   .
-          call    G5  .   G5  E5  .   E5  B4  .   G4  E4  .
-          answer  B3  .   B3  D#4 .   D#4 F#4 .   B4  D#5 .
-
-          row C   1   -   3   4   -   6
-          call    E4  -   G4  B4  -   E5
-          answer  D#5 -   B4  F#4 -   D#4
-
-          0:00  The giant snores.
-          0:06  Enter the piper for strain B, at 74 beats a minute.
-          0:12  Enter the drone for strain A, at 75 beats a minute.
-          0:18  Enter the piper's twin for strain A, at 80 beats a minute.
-          0:24  Enter the reapers for strain C, at 87 beats a minute.
-          0:30  Enter the oxherd for strain B, at 97 beats a minute.
-          0:34  Enter the children for strain A, at 106 beats a minute.
-          0:39  Enter the threshers for strain A, at 118 beats a minute.
-          0:43  Enter the miller for strain C, at 130 beats a minute.
-          0:46  Enter the larks for strain B, at 145 beats a minute.
-          0:50  He stirs and pants, and the dance races.
-          0:57  He draws one enormous breath, and holds it.
-          1:03  He sighs, and the whole village plays the last chord.
-          1:13  He sleeps on.
-
-          """,
-      }
+    tune = "'468 76- | 543 1-- / 8.8 6.6 | 4.3 1. / 1-3 4-6' --scale ember --sleep deep"
+    expect_story("{tune} --order baac", Story { ..stories.three_strains, letters: "BAACBAACB" })
   })
 }
 
 test "a strain may wait until late in the dance" with scenarios {
   with_tool(() => {
-    expect run_command("'1346-54. / 8767 6-4.' --order AAAAAAB") == CommandResult {
-      stdout: """
-        A harvest reel in the barley scale
-
-        row A   1   3   4   6   -   5   4   .
-        call    D4  F#4 A4  D5  -   B4  A4  .
-        answer  C#5 A4  E4  C#4 -   F#4 E4  .
-
-        row B   8   7   6   7   6   -   4   .
-        call    F#5 E5  D5  E5  D5  -   A4  .
-        answer  A3  B3  C#4 B3  C#4 -   E4  .
-
-        0:00  The giant snores.
-        0:06  Enter the piper for strain A, at 111 beats a minute.
-        0:10  Enter the drone for strain A, at 115 beats a minute.
-        0:14  Enter the piper's twin for strain A, at 125 beats a minute.
-        0:18  Enter the reapers for strain A, at 138 beats a minute.
-        0:21  Enter the oxherd for strain A, at 161 beats a minute.
-        0:24  Enter the children for strain A, at 187 beats a minute.
-        0:26  Enter the threshers for strain B, at 214 beats a minute.
-        0:29  Enter the miller for strain A, at 245 beats a minute.
-        0:30  He stirs and pants, and the dance races.
-        0:35  He draws one enormous breath, and holds it.
-        0:41  He sighs, and the whole village plays the last chord.
-        0:51  He sleeps on.
-
-        """,
-    }
+    arguments = "'1346-54. / 8767 6-4.' --order AAAAAAB"
+    expect_story(arguments, Story { ..stories.two_strains, letters: "AAAAAABA" })
   })
 }
 
 test "a single row is told without letters, even with an order" with scenarios {
-  with_tool(() => {
-    expect run_command("1346-54. --order AA") == CommandResult {
-      stdout: """
-        A harvest reel in the barley scale
-
-        row     1   3   4   6   -   5   4   .
-        call    D4  F#4 A4  D5  -   B4  A4  .
-        answer  C#5 A4  E4  C#4 -   F#4 E4  .
-
-        0:00  The giant snores.
-        0:06  Enter the piper, at 111 beats a minute.
-        0:10  Enter the drone, at 115 beats a minute.
-        0:14  Enter the piper's twin, at 125 beats a minute.
-        0:18  Enter the reapers, at 138 beats a minute.
-        0:21  Enter the oxherd, at 161 beats a minute.
-        0:24  Enter the children, at 187 beats a minute.
-        0:26  Enter the threshers, at 214 beats a minute.
-        0:29  Enter the miller, at 245 beats a minute.
-        0:30  He stirs and pants, and the dance races.
-        0:35  He draws one enormous breath, and holds it.
-        0:41  He sighs, and the whole village plays the last chord.
-        0:51  He sleeps on.
-
-        """,
-    }
-  })
+  with_tool(() => { expect_story("1346-54. --order AA", stories.reel) })
 }
 
 test "a strain that's left out or never reached is refused by name" with scenarios {
@@ -340,150 +203,34 @@ test "--strains is from 1 to 4, and only for a seed or chance" with scenarios {
 
 test "a retuned pipe calls with its new note, and keeps its answer" with scenarios {
   with_tool(() => {
-    expect run_command("1346-54. --retune 5=C5") == CommandResult {
-      stdout: """
-        A harvest reel in the barley scale
-
-        row     1   3   4   6   -   5   4   .
-        call    D4  F#4 A4  D5  -   C5  A4  .
-        answer  C#5 A4  E4  C#4 -   F#4 E4  .
-
-        0:00  The giant snores.
-        0:06  Enter the piper, at 111 beats a minute.
-        0:10  Enter the drone, at 115 beats a minute.
-        0:14  Enter the piper's twin, at 125 beats a minute.
-        0:18  Enter the reapers, at 138 beats a minute.
-        0:21  Enter the oxherd, at 161 beats a minute.
-        0:24  Enter the children, at 187 beats a minute.
-        0:26  Enter the threshers, at 214 beats a minute.
-        0:29  Enter the miller, at 245 beats a minute.
-        0:30  He stirs and pants, and the dance races.
-        0:35  He draws one enormous breath, and holds it.
-        0:41  He sighs, and the whole village plays the last chord.
-        0:51  He sleeps on.
-
-        """,
-    }
+    // The reel's only B4 is pipe 5's call.
+    notes = stories.reel.notes.replace("B4", "C5")
+    expect_story("1346-54. --retune 5=C5", Story { ..stories.reel, notes })
   })
 }
 
 test "several pipes are retuned, in every strain" with scenarios {
   with_tool(() => {
-    expect run_command("'1257 6-4. / 7652 2-1.' --retune 7=C#5,2=G4 --order AABB")
-      == CommandResult {
-        stdout: """
-          A harvest reel in the barley scale
-
-          row A   1   2   5   7   6   -   4   .
-          call    D4  G4  B4  C#5 D5  -   A4  .
-          answer  C#5 B4  F#4 B3  C#4 -   E4  .
-
-          row B   7   6   5   2   2   -   1   .
-          call    C#5 D5  B4  G4  G4  -   D4  .
-          answer  B3  C#4 F#4 B4  B4  -   C#5 .
-
-          0:00  The giant snores.
-          0:06  Enter the piper for strain A, at 111 beats a minute.
-          0:10  Enter the drone for strain A, at 115 beats a minute.
-          0:14  Enter the piper's twin for strain B, at 125 beats a minute.
-          0:18  Enter the reapers for strain B, at 138 beats a minute.
-          0:21  Enter the oxherd for strain A, at 161 beats a minute.
-          0:24  Enter the children for strain A, at 187 beats a minute.
-          0:26  Enter the threshers for strain B, at 214 beats a minute.
-          0:29  Enter the miller for strain B, at 245 beats a minute.
-          0:30  He stirs and pants, and the dance races.
-          0:35  He draws one enormous breath, and holds it.
-          0:41  He sighs, and the whole village plays the last chord.
-          0:51  He sleeps on.
-
-          """,
-      }
+    arguments = "'1257 6-4. / 7652 2-1.' --retune 7=C#5,2=G4 --order AABB"
+    expect_story(arguments, stories.two_strains_retuned)
   })
 }
 
 test "a pipe can be retuned as low as C4, and as high as B5" with scenarios {
   with_tool(() => {
-    expect run_command("'257 64-' --scale ember --sleep light --retune 5=C4,7=B5")
-      == CommandResult {
-        stdout: """
-          A harvest jig in the ember scale
-
-          row     2   5   7   6   4   -
-          call    F#4 C4  B5  E5  B4  -
-          answer  C5  A4  C4  D#4 F#4 -
-
-          0:00  The giant snores.
-          0:06  Enter the piper, at 74 beats a minute.
-          0:12  Enter the drone, at 80 beats a minute.
-          0:18  Enter the piper's twin, at 93 beats a minute.
-          0:23  Enter the reapers, at 112 beats a minute.
-          0:27  Enter the oxherd, at 139 beats a minute.
-          0:30  He stirs and pants, and the dance races.
-          0:37  He draws one enormous breath, and holds it.
-          0:43  He sighs, and the whole village plays the last chord.
-          0:53  He sleeps on.
-
-          """,
-      }
+    arguments = "'257 64-' --scale ember --sleep light --retune 5=C4,7=B5"
+    expect_story(arguments, stories.ember_jig_retuned)
   })
 }
 
 test "a seed's dance can be retuned" with scenarios {
   with_tool(() => {
-    expect run_command("--seed 7 --retune 7=F5") == CommandResult {
-      stdout: """
-        A harvest jig in the moon scale, from seed 7
-
-        row     3   4   6   8   7   6   3   4   6   8   6   -
-        call    E4  G4  C5  E5  F5  C5  E4  G4  C5  E5  C5  -
-        answer  C5  E4  C4  A3  B3  C4  C5  E4  C4  A3  C4  -
-
-        0:00  The giant snores.
-        0:06  Enter the piper, at 74 beats a minute.
-        0:12  Enter the drone, at 77 beats a minute.
-        0:18  Enter the piper's twin, at 83 beats a minute.
-        0:24  Enter the reapers, at 93 beats a minute.
-        0:29  Enter the oxherd, at 106 beats a minute.
-        0:33  Enter the children, at 121 beats a minute.
-        0:37  Enter the threshers, at 137 beats a minute.
-        0:40  Enter the miller, at 155 beats a minute.
-        0:43  He stirs and pants, and the dance races.
-        0:50  He draws one enormous breath, and holds it.
-        0:56  He sighs, and the whole village plays the last chord.
-        1:06  He sleeps on.
-
-        """,
-    }
+    expect_story("--seed 7 --retune 7=F5", stories.seed_7_retuned)
   })
 }
 
 test "a pipe can be retuned to its own call" with scenarios {
-  with_tool(() => {
-    expect run_command("1346-54. --retune 5=B4") == CommandResult {
-      stdout: """
-        A harvest reel in the barley scale
-
-        row     1   3   4   6   -   5   4   .
-        call    D4  F#4 A4  D5  -   B4  A4  .
-        answer  C#5 A4  E4  C#4 -   F#4 E4  .
-
-        0:00  The giant snores.
-        0:06  Enter the piper, at 111 beats a minute.
-        0:10  Enter the drone, at 115 beats a minute.
-        0:14  Enter the piper's twin, at 125 beats a minute.
-        0:18  Enter the reapers, at 138 beats a minute.
-        0:21  Enter the oxherd, at 161 beats a minute.
-        0:24  Enter the children, at 187 beats a minute.
-        0:26  Enter the threshers, at 214 beats a minute.
-        0:29  Enter the miller, at 245 beats a minute.
-        0:30  He stirs and pants, and the dance races.
-        0:35  He draws one enormous breath, and holds it.
-        0:41  He sighs, and the whole village plays the last chord.
-        0:51  He sleeps on.
-
-        """,
-    }
-  })
+  with_tool(() => { expect_story("1346-54. --retune 5=B4", stories.reel) })
 }
 
 test "a retuning that's empty, badly written, out of range or doubled is refused" with scenarios {
@@ -529,59 +276,14 @@ fn faint_in_saved_chord(scale: Scale) -> List<Text> {
 
 test "the piper is heard in the last chord of seed 22" with scenarios {
   with_tool(() => {
-    expect run_command("--seed 22") == CommandResult {
-      stdout: """
-        A harvest jig in the ember scale, from seed 22
-
-        row     3   4   5   4   6   7   3   4   5   4   3   -
-        call    G4  B4  C5  B4  E5  F#5 G4  B4  C5  B4  G4  -
-        answer  B4  F#4 A4  F#4 D#4 C4  B4  F#4 A4  F#4 B4  -
-
-        0:00  The giant snores.
-        0:06  Enter the piper, at 74 beats a minute.
-        0:12  Enter the drone, at 77 beats a minute.
-        0:18  Enter the piper's twin, at 83 beats a minute.
-        0:24  Enter the reapers, at 93 beats a minute.
-        0:29  Enter the oxherd, at 106 beats a minute.
-        0:33  Enter the children, at 121 beats a minute.
-        0:37  Enter the threshers, at 137 beats a minute.
-        0:40  Enter the miller, at 155 beats a minute.
-        0:43  He stirs and pants, and the dance races.
-        0:50  He draws one enormous breath, and holds it.
-        0:56  He sighs, and the whole village plays the last chord.
-        1:06  He sleeps on.
-
-        """,
-    }
-
+    expect_story("--seed 22", stories.seed_22)
     expect faint_in_saved_chord(:ember) == []
   })
 }
 
 test "a light sleeper's jig in the moon scale ends with the whole chord" with scenarios {
   with_tool(() => {
-    expect run_command("'468 76- | 543 1--' --scale moon --sleep light") == CommandResult {
-      stdout: """
-        A harvest jig in the moon scale
-
-        row     4   6   8   7   6   -   5   4   3   1   -   -
-        call    G4  C5  E5  D5  C5  -   B4  G4  E4  C4  -   -
-        answer  E4  C4  A3  B3  C4  -   D4  E4  C5  A4  -   -
-
-        0:00  The giant snores.
-        0:06  Enter the piper, at 74 beats a minute.
-        0:12  Enter the drone, at 80 beats a minute.
-        0:18  Enter the piper's twin, at 93 beats a minute.
-        0:23  Enter the reapers, at 112 beats a minute.
-        0:27  Enter the oxherd, at 140 beats a minute.
-        0:30  He stirs and pants, and the dance races.
-        0:36  He draws one enormous breath, and holds it.
-        0:42  He sighs, and the whole village plays the last chord.
-        0:53  He sleeps on.
-
-        """,
-    }
-
+    expect_story("'468 76- | 543 1--' --scale moon --sleep light", stories.moon_jig)
     expect faint_in_saved_chord(:moon) == []
   })
 }
@@ -651,37 +353,8 @@ test "a row, a seed, a scale or an order that's given is still refused" with sce
 
 test "a dance that's retuned high and low is told, drawn and ended in full" with scenarios {
   with_tool(() => {
-    arguments = "'1346-54. / 8767 6-4.' --sleep deep --retune 4=B5,6=A#5,8=B5,1=C4 --picture a.svg"
-    expect run_command(arguments) == CommandResult {
-      stdout: """
-        A harvest reel in the barley scale
-
-        row A   1   3   4   6   -   5   4   .
-        call    C4  F#4 B5  A#5 -   B4  B5  .
-        answer  C#5 A4  E4  C#4 -   F#4 E4  .
-
-        row B   8   7   6   7   6   -   4   .
-        call    B5  E5  A#5 E5  A#5 -   B5  .
-        answer  A3  B3  C#4 B3  C#4 -   E4  .
-
-        0:00  The giant snores.
-        0:06  Enter the piper for strain A, at 111 beats a minute.
-        0:10  Enter the drone for strain B, at 114 beats a minute.
-        0:14  Enter the piper's twin for strain A, at 120 beats a minute.
-        0:18  Enter the reapers for strain B, at 131 beats a minute.
-        0:22  Enter the oxherd for strain A, at 147 beats a minute.
-        0:25  Enter the children for strain B, at 165 beats a minute.
-        0:27  Enter the threshers for strain A, at 186 beats a minute.
-        0:30  Enter the miller for strain B, at 208 beats a minute.
-        0:32  Enter the larks for strain A, at 232 beats a minute.
-        0:34  He stirs and pants, and the dance races.
-        0:39  He draws one enormous breath, and holds it.
-        0:45  He sighs, and the whole village plays the last chord.
-        0:55  He sleeps on.
-
-        """,
-    }
-
+    tune = "'1346-54. / 8767 6-4.' --sleep deep --picture a.svg"
+    expect_story("{tune} --retune 4=B5,6=A#5,8=B5,1=C4", stories.deep_barley_retuned)
     expect read_file_bytes("a.svg") is some(file) and file.starts_with("<svg")
     expect faint_in_saved_chord(:barley) == []
   })
@@ -689,38 +362,8 @@ test "a dance that's retuned high and low is told, drawn and ended in full" with
 
 test "a dance with the highest notes of all is told, drawn and ended in full" with scenarios {
   with_tool(() => {
-    arguments =
-      "'1346-54. / 8767 6-4.' --scale moon --sleep deep --retune 4=B5,6=A#5,8=B5 --picture a.svg"
-    expect run_command(arguments) == CommandResult {
-      stdout: """
-        A harvest reel in the moon scale
-
-        row A   1   3   4   6   -   5   4   .
-        call    C4  E4  B5  A#5 -   B4  B5  .
-        answer  A4  C5  E4  C4  -   D4  E4  .
-
-        row B   8   7   6   7   6   -   4   .
-        call    B5  D5  A#5 D5  A#5 -   B5  .
-        answer  A3  B3  C4  B3  C4  -   E4  .
-
-        0:00  The giant snores.
-        0:06  Enter the piper for strain A, at 111 beats a minute.
-        0:10  Enter the drone for strain B, at 114 beats a minute.
-        0:14  Enter the piper's twin for strain A, at 120 beats a minute.
-        0:18  Enter the reapers for strain B, at 131 beats a minute.
-        0:22  Enter the oxherd for strain A, at 147 beats a minute.
-        0:25  Enter the children for strain B, at 165 beats a minute.
-        0:27  Enter the threshers for strain A, at 186 beats a minute.
-        0:30  Enter the miller for strain B, at 208 beats a minute.
-        0:32  Enter the larks for strain A, at 232 beats a minute.
-        0:34  He stirs and pants, and the dance races.
-        0:39  He draws one enormous breath, and holds it.
-        0:45  He sighs, and the whole village plays the last chord.
-        0:55  He sleeps on.
-
-        """,
-    }
-
+    tune = "'1346-54. / 8767 6-4.' --sleep deep --picture a.svg"
+    expect_story("{tune} --scale moon --retune 4=B5,6=A#5,8=B5", stories.deep_moon_retuned)
     expect read_file_bytes("a.svg") is some(file) and file.starts_with("<svg")
     expect faint_in_saved_chord(:moon) == []
   })
@@ -728,32 +371,7 @@ test "a dance with the highest notes of all is told, drawn and ended in full" wi
 
 test "a tune that's retuned to another key still ends with the whole home chord" with scenarios {
   with_tool(() => {
-    arguments = "1346 --retune 1=C4,3=G4"
-    expect run_command(arguments) == CommandResult {
-      stdout: """
-        A harvest reel in the barley scale
-
-        row     1   3   4   6
-        call    C4  G4  A4  D5
-        answer  C#5 A4  E4  C#4
-
-        0:00  The giant snores.
-        0:06  Enter the piper, at 111 beats a minute.
-        0:10  Enter the drone, at 115 beats a minute.
-        0:14  Enter the piper's twin, at 125 beats a minute.
-        0:18  Enter the reapers, at 139 beats a minute.
-        0:21  Enter the oxherd, at 163 beats a minute.
-        0:24  Enter the children, at 188 beats a minute.
-        0:26  Enter the threshers, at 217 beats a minute.
-        0:28  Enter the miller, at 247 beats a minute.
-        0:30  He stirs and pants, and the dance races.
-        0:34  He draws one enormous breath, and holds it.
-        0:40  He sighs, and the whole village plays the last chord.
-        0:51  He sleeps on.
-
-        """,
-    }
-
+    expect_story("1346 --retune 1=C4,3=G4", stories.short_reel_retuned)
     expect faint_in_saved_chord(:barley) == []
   })
 }
