@@ -1,4 +1,5 @@
-// These tests run the real main on a simulated machine.
+// These tests run the real main on a simulated machine. After the helpers, each subject has its own
+// section, with its refusals last.
 import clock { FakeRandom }
 import system { FakeEnv }
 import server/scenarios { CommandResult, read_file_bytes, run_command }
@@ -12,6 +13,24 @@ fn with_tool(scene: fn()) { scenarios.run(main, autostart: false, scene) }
 fn expect_story(arguments: Str, told: Story) {
   expect run_command(arguments) == CommandResult { stdout: told.text() }
 }
+
+// What a refused run says. It has to print nothing else, and save nothing.
+fn refusal_of(arguments: Str) -> Text {
+  refusal = run_command("--picture dance.svg {arguments}")
+  expect refusal.exit_code == 2 and refusal.stdout == ""
+  expect read_file_bytes("dance.wav") is none and read_file_bytes("dance.svg") is none
+  refusal.stderr
+}
+
+// What these arguments choose: the tune, the scale and the seed that the story tells.
+fn choice_for(arguments: List<Text>) -> (Tune, Scale, Int?) {
+  with Env = FakeEnv { arguments, trusts_arguments: true } {
+    options = cli.read<Options>("reeds")
+    chosen(options, typed_retuning(options))
+  }
+}
+
+// Rows
 
 test "a row goes out as a call and comes home as an answer" with scenarios {
   with_tool(() => {
@@ -48,17 +67,6 @@ test "two holds that stand by themselves are part of the row" with scenarios {
   })
 }
 
-// The row that these arguments ask for, or none if they have an unknown option.
-fn row_of(arguments: List<Text>) -> rows.Row? {
-  with Env = FakeEnv { arguments, trusts_arguments: true } {
-    options = cli.read<Options>("reeds") catch cli.Error { reason: :unknown_option, .. } {
-      return none
-    }
-
-    chosen(options, Map()).0.strains[0]
-  }
-}
-
 // Nothing after a bare -- is an option, and nor is a word that starts as a negative number does.
 fn has_option_lookalike(words: [Text]) -> Bool {
   words[..words.find("--") else words.size].any(word => {
@@ -74,57 +82,26 @@ test "spaces outside quotes never change a row" {
   for _ in 0..4 { typed.add(each("2", "-", ".", " 2", " -", " .")) }
 
   words: List<Text> = typed.words().map(word => "{word}")
-  expect row_of(words) == if has_option_lookalike(words) { none } else { some(rows.parse(typed)) }
+  if has_option_lookalike(words) {
+    expect choice_for(words) fails cli.Error { reason: :unknown_option, .. }
+  } else {
+    expect choice_for(words).0.strains[0] == rows.parse(typed)
+  }
 }
 
 test "a -- before the row only ends the options" {
-  expect row_of(["--", "13", "--", "54"]) == rows.parse("13--54")
-  expect row_of(["--seed", "7", "--"]) == seeds.choose(7).strains[0]
+  expect choice_for(["--", "13", "--", "54"]).0.strains[0] == rows.parse("13--54")
+  expect choice_for(["--seed", "7", "--"]).0.strains[0] == seeds.choose(7).strains[0]
 }
 
 test "a bad row is refused" with scenarios {
   with_tool(() => {
-    refusal = run_command("139")
-    expect refusal.exit_code == 2
-    expect refusal.stderr.contains("a row has only the pipes 1 to 8")
-    expect read_file_bytes("dance.wav") is none
+    expect refusal_of("139")
+      == "reeds: a row has only the pipes 1 to 8, - to hold and . to rest (see --help)\n"
   })
 }
 
-test "a file that can't be saved is reported" with scenarios {
-  with_tool(() => {
-    failure = run_command("1 -o nowhere/dance.wav")
-    expect failure.exit_code == 1 and failure.stdout == ""
-    expect failure.stderr.contains("no such file or folder")
-  })
-}
-
-test "a seed chooses a row, in the scale that's asked for" with scenarios {
-  with_tool(() => {
-    expect run_command("--seed 7 --scale moon --sleep light").stdout
-      .contains("in the moon scale, from seed 7\n")
-    expect run_command("123 --seed 7").exit_code == 2
-  })
-}
-
-test "the picture is saved, but never over the sound" with scenarios {
-  with_tool(() => {
-    expect run_command("1 --sleep light --picture dance.svg").exit_code == 0
-    expect read_file_bytes("dance.svg") is some(file) and file.starts_with("<svg")
-
-    expect run_command("1 --sleep light --picture ./dance.wav").exit_code == 1
-    expect read_file_bytes("dance.wav") is some(kept) and kept.starts_with("RIFF")
-  })
-}
-
-test "chance's seed is told even if the picture can't be saved" with scenarios {
-  with_tool(() => {
-    failure = run_command("--sleep light --picture nowhere/dance.svg")
-    expect failure.exit_code == 1 and failure.stderr.contains("no such file or folder")
-    expect read_file_bytes("dance.wav") is some(file) and file.starts_with("RIFF")
-    expect failure.stdout.contains("from seed ")
-  })
-}
+// Strains and their order
 
 test "two strains take turns" with scenarios {
   with_tool(() => {
@@ -136,24 +113,6 @@ test "four strains of one length are all heard, even by a light sleeper" with sc
   with_tool(() => {
     arguments = "13 / 8765432 / 4... / 6--8 --sleep light --scale rye"
     expect_story(arguments, Story { ..stories.four_strains, letters: "ABCDA" })
-  })
-}
-
-// What a refused run says. It has to print nothing else, and save nothing.
-fn refusal_of(arguments: Str) -> Text {
-  refusal = run_command("--picture dance.svg {arguments}")
-  expect refusal.exit_code == 2 and refusal.stdout == ""
-  expect read_file_bytes("dance.wav") is none and read_file_bytes("dance.svg") is none
-  refusal.stderr
-}
-
-test "a strain that's empty or of another length is refused by name" with scenarios {
-  with_tool(() => {
-    expect refusal_of("123 / 123456").contains("strain B")
-    expect refusal_of("1346 / 8765 /").contains("strain C")
-    expect refusal_of("13 / -- 54").contains("strain B")
-    expect refusal_of("139")
-      == "reeds: a row has only the pipes 1 to 8, - to hold and . to rest (see --help)\n"
   })
 }
 
@@ -175,6 +134,14 @@ test "a single row is told without letters, even with an order" with scenarios {
   with_tool(() => { expect_story("1346-54. --order AA", stories.reel) })
 }
 
+test "a strain that's empty or of another length is refused by name" with scenarios {
+  with_tool(() => {
+    expect refusal_of("123 / 123456").contains("strain B")
+    expect refusal_of("1346 / 8765 /").contains("strain C")
+    expect refusal_of("13 / -- 54").contains("strain B")
+  })
+}
+
 test "a strain that's left out or never reached is refused by name" with scenarios {
   with_tool(() => {
     expect refusal_of("'1346-54. / 8767 6-4.' --order AAAAAAB --sleep light")
@@ -184,10 +151,25 @@ test "a strain that's left out or never reached is refused by name" with scenari
   })
 }
 
+// Seeds
+
+test "a seed chooses a row, in the scale that's asked for" with scenarios {
+  with_tool(() => {
+    expect run_command("--seed 7 --scale moon --sleep light").stdout
+      .contains("in the moon scale, from seed 7\n")
+  })
+}
+
 test "a seed writes several strains, which follow the order" with scenarios {
   with_tool(() => {
     told = run_command("--seed 7 --strains 3 --order cab --sleep light").stdout
     expect told.count("\nrow ") == 3 and told.contains("Enter the piper for strain C, at ")
+  })
+}
+
+test "a seed is refused with a typed row" with scenarios {
+  with_tool(() => {
+    expect refusal_of("123 --seed 7").contains("a row or a seed")
   })
 }
 
@@ -201,12 +183,18 @@ test "--strains is from 1 to 4, and only for a seed or chance" with scenarios {
   })
 }
 
+// Retuning
+
 test "a retuned pipe calls with its new note, and keeps its answer" with scenarios {
   with_tool(() => {
     // The reel's only B4 is pipe 5's call.
     notes = stories.reel.notes.replace("B4", "C5")
     expect_story("1346-54. --retune 5=C5", Story { ..stories.reel, notes })
   })
+}
+
+test "a pipe can be retuned to its own call" with scenarios {
+  with_tool(() => { expect_story("1346-54. --retune 5=B4", stories.reel) })
 }
 
 test "several pipes are retuned, in every strain" with scenarios {
@@ -229,8 +217,19 @@ test "a seed's dance can be retuned" with scenarios {
   })
 }
 
-test "a pipe can be retuned to its own call" with scenarios {
-  with_tool(() => { expect_story("1346-54. --retune 5=B4", stories.reel) })
+test "the help shows how to retune" with scenarios {
+  with_tool(() => {
+    help = run_command("--help").stdout
+    expect help.contains("--retune") and help.contains("2=G4,7=C#5")
+  })
+}
+
+test "several --retune options count as one" with scenarios {
+  with_tool(() => {
+    expect refusal_of("25 --retune 5=C5 --retune 5=G4").contains("--retune")
+    expect run_command("25 --retune 5=C5 --retune 2=G4 --sleep light").stdout
+      .contains("call    G4  C5\n")
+  })
 }
 
 test "a retuning that's empty, badly written, out of range or doubled is refused" with scenarios {
@@ -250,43 +249,7 @@ test "a pipe can't call with its answer, even if the tune never opens it" with s
   })
 }
 
-test "several --retune options count as one" with scenarios {
-  with_tool(() => {
-    expect refusal_of("25 --retune 5=C5 --retune 5=G4").contains("--retune")
-    expect run_command("25 --retune 5=C5 --retune 2=G4 --sleep light").stdout
-      .contains("call    G4  C5\n")
-  })
-}
-
-test "the help shows how to retune" with scenarios {
-  with_tool(() => {
-    help = run_command("--help").stdout
-    expect help.contains("--retune") and help.contains("2=G4,7=C#5")
-  })
-}
-
-fn faint_in_saved_chord(scale: Scale) -> List<Text> {
-  file = read_file_bytes("dance.wav") else panic("the sound was saved")
-  sound = List.filled_by((file.size - 44) / 2, at => {
-    i16.wrap(file.le16(44 + 2 * at) else panic("a sample has two bytes"))
-  })
-
-  listening.faint_in_last_chord(sound, scale)
-}
-
-test "the piper is heard in the last chord of seed 22" with scenarios {
-  with_tool(() => {
-    expect_story("--seed 22", stories.seed_22)
-    expect faint_in_saved_chord(:ember) == []
-  })
-}
-
-test "a light sleeper's jig in the moon scale ends with the whole chord" with scenarios {
-  with_tool(() => {
-    expect_story("'468 76- | 543 1--' --scale moon --sleep light", stories.moon_jig)
-    expect faint_in_saved_chord(:moon) == []
-  })
-}
+// Retuning, when chance chooses the scale
 
 test "the help's own retuning isn't refused by chance" with scenarios {
   with_tool(() => {
@@ -294,14 +257,6 @@ test "the help's own retuning isn't refused by chance" with scenarios {
     performed = run_command("--retune 2=G4,7=C#5 --sleep light")
     expect performed.stderr == "" and performed.exit_code == 0
   })
-}
-
-// What these arguments choose: the tune, the scale and the seed that the story tells.
-fn choice_for(arguments: List<Text>) -> (Tune, Scale, Int?) {
-  with Env = FakeEnv { arguments, trusts_arguments: true } {
-    options = cli.read<Options>("reeds")
-    chosen(options, typed_retuning(options))
-  }
 }
 
 // A retuning that this scale refuses, and the other three take.
@@ -351,6 +306,38 @@ test "a row, a seed, a scale or an order that's given is still refused" with sce
   })
 }
 
+// The last chord, in the saved sound
+
+fn faint_in_saved_chord(scale: Scale) -> List<Text> {
+  file = read_file_bytes("dance.wav") else panic("the sound was saved")
+  sound = List.filled_by((file.size - 44) / 2, at => {
+    i16.wrap(file.le16(44 + 2 * at) else panic("a sample has two bytes"))
+  })
+
+  listening.faint_in_last_chord(sound, scale)
+}
+
+test "the piper is heard in the last chord of seed 22" with scenarios {
+  with_tool(() => {
+    expect_story("--seed 22", stories.seed_22)
+    expect faint_in_saved_chord(:ember) == []
+  })
+}
+
+test "a light sleeper's jig in the moon scale ends with the whole chord" with scenarios {
+  with_tool(() => {
+    expect_story("'468 76- | 543 1--' --scale moon --sleep light", stories.moon_jig)
+    expect faint_in_saved_chord(:moon) == []
+  })
+}
+
+test "a tune that's retuned to another key still ends with the whole home chord" with scenarios {
+  with_tool(() => {
+    expect_story("1346 --retune 1=C4,3=G4", stories.short_reel_retuned)
+    expect faint_in_saved_chord(:barley) == []
+  })
+}
+
 test "a dance that's retuned high and low is told, drawn and ended in full" with scenarios {
   with_tool(() => {
     tune = "'1346-54. / 8767 6-4.' --sleep deep --picture a.svg"
@@ -369,9 +356,31 @@ test "a dance with the highest notes of all is told, drawn and ended in full" wi
   })
 }
 
-test "a tune that's retuned to another key still ends with the whole home chord" with scenarios {
+// Saving
+
+test "the picture is saved, but never over the sound" with scenarios {
   with_tool(() => {
-    expect_story("1346 --retune 1=C4,3=G4", stories.short_reel_retuned)
-    expect faint_in_saved_chord(:barley) == []
+    expect run_command("1 --sleep light --picture dance.svg").exit_code == 0
+    expect read_file_bytes("dance.svg") is some(file) and file.starts_with("<svg")
+
+    expect run_command("1 --sleep light --picture ./dance.wav").exit_code == 1
+    expect read_file_bytes("dance.wav") is some(kept) and kept.starts_with("RIFF")
+  })
+}
+
+test "a file that can't be saved is reported" with scenarios {
+  with_tool(() => {
+    failure = run_command("1 -o nowhere/dance.wav")
+    expect failure.exit_code == 1 and failure.stdout == ""
+    expect failure.stderr.contains("no such file or folder")
+  })
+}
+
+test "chance's seed is told even if the picture can't be saved" with scenarios {
+  with_tool(() => {
+    failure = run_command("--sleep light --picture nowhere/dance.svg")
+    expect failure.exit_code == 1 and failure.stderr.contains("no such file or folder")
+    expect read_file_bytes("dance.wav") is some(file) and file.starts_with("RIFF")
+    expect failure.stdout.contains("from seed ")
   })
 }
