@@ -62,8 +62,12 @@ test "a row goes out as a call and comes home as an answer" with scenarios {
 }
 
 test "two holds that stand by themselves are part of the row" with scenarios {
+  with_tool(() => { expect_story("--sleep light 13 -- 54", stories.held_jig) })
+}
+
+test "the longest and quietest row is danced by the whole village" with scenarios {
   with_tool(() => {
-    expect run_command("--sleep light 13 -- 54").stdout.contains("row     1   3   -   -   5   4\n")
+    expect_story("1{".".repeat(31)} --sleep deep", stories.longest_reel)
   })
 }
 
@@ -98,6 +102,7 @@ test "a bad row is refused" with scenarios {
   with_tool(() => {
     expect refusal_of("139")
       == "reeds: a row has only the pipes 1 to 8, - to hold and . to rest (see --help)\n"
+    expect refusal_of("1".repeat(33)).contains("32 steps")
   })
 }
 
@@ -147,6 +152,7 @@ test "a strain that's left out or never reached is refused by name" with scenari
     expect refusal_of("'1346-54. / 8767 6-4.' --order AAAAAAB --sleep light")
       == "reeds: strain B is never reached, since he bears only 5 rounds (see --help)\n"
     expect refusal_of("1 / 2 / 3 --order ab").contains("strain C")
+    expect refusal_of("1/2/9 --order AC").contains("strain B")
     expect refusal_of("--seed 7 --order AB").contains("one of the tune's strains")
   })
 }
@@ -157,13 +163,14 @@ test "a seed chooses a row, in the scale that's asked for" with scenarios {
   with_tool(() => {
     expect run_command("--seed 7 --scale moon --sleep light").stdout
       .contains("in the moon scale, from seed 7\n")
+    expect_story("--seed 7 --scale rye", stories.seed_7_in_rye)
   })
 }
 
 test "a seed writes several strains, which follow the order" with scenarios {
   with_tool(() => {
-    told = run_command("--seed 7 --strains 3 --order cab --sleep light").stdout
-    expect told.count("\nrow ") == 3 and told.contains("Enter the piper for strain C, at ")
+    arguments = "--seed 7 --strains 3 --order cab --sleep light"
+    expect_story(arguments, Story { ..stories.seed_7_three_strains, letters: "CABCA" })
   })
 }
 
@@ -227,8 +234,7 @@ test "the help shows how to retune" with scenarios {
 test "several --retune options count as one" with scenarios {
   with_tool(() => {
     expect refusal_of("25 --retune 5=C5 --retune 5=G4").contains("--retune")
-    expect run_command("25 --retune 5=C5 --retune 2=G4 --sleep light").stdout
-      .contains("call    G4  C5\n")
+    expect_story("25 --retune 5=C5 --retune 2=G4 --sleep light", stories.two_pipes_retuned)
   })
 }
 
@@ -293,7 +299,7 @@ test "a retuning that no scale can take is refused, without naming chance's scal
   })
 }
 
-test "a row, a seed, a scale or an order that's given is still refused" with scenarios {
+test "chance never overrules a row, a seed, a scale or an order that's given" with scenarios {
   with_tool(() => {
     for given in ["--seed 4", "--scale rye", "1346 --scale rye"] {
       expect refusal_of("{given} --retune 2=G4,7=C#5")
@@ -365,6 +371,18 @@ test "the picture is saved, but never over the sound" with scenarios {
 
     expect run_command("1 --sleep light --picture ./dance.wav").exit_code == 1
     expect read_file_bytes("dance.wav") is some(kept) and kept.starts_with("RIFF")
+  })
+}
+
+test "a picture with the sound's name loses neither the sound nor the story" with scenarios {
+  with_tool(() => {
+    expect run_command("8.7-6 --sleep light --picture dance.wav") == CommandResult {
+      exit_code: 1,
+      stdout: stories.jig_with_a_rest.text(),
+      stderr: "reeds: the picture would overwrite the sound, so it wasn't saved\n",
+    }
+
+    expect read_file_bytes("dance.wav") is some(file) and file.starts_with("RIFF")
   })
 }
 

@@ -4,6 +4,7 @@
 pub data Times { entries: Text, paces: List<Int>, ending: Text }
 
 // `notes` is all that's told before the times, and `letters` has each round's, if they're told.
+// A test of the order gives the letters itself.
 pub data Story { notes: Text, letters: Text = "", times: Times }
 
 const newcomers: [Str; 9] = [
@@ -98,7 +99,67 @@ pub const ember_jig_retuned = Story {
   },
 }
 
-// Typed strains. A test of the order gives the letters itself.
+pub const held_jig = Story {
+  notes: """
+    A harvest jig in the barley scale
+
+    row     1   3   -   -   5   4
+    call    D4  F#4 -   -   B4  A4
+    answer  C#5 A4  -   -   F#4 E4
+    """,
+  times: Times {
+    entries: "0:06 0:12 0:18 0:23 0:27",
+    paces: [74, 80, 93, 113, 141],
+    ending: "0:30 0:36 0:42 0:53",
+  },
+}
+
+pub const jig_with_a_rest = Story {
+  notes: """
+    A harvest jig in the barley scale
+
+    row     8   .   7   -   6
+    call    F#5 .   E5  -   D5
+    answer  A3  .   B3  -   C#4
+    """,
+  times: Times {
+    entries: "0:06 0:12 0:18 0:23 0:27 0:30",
+    paces: [74, 79, 92, 109, 136, 165],
+    ending: "0:33 0:39 0:45 0:55",
+  },
+}
+
+pub const two_pipes_retuned = Story {
+  notes: """
+    A harvest reel in the barley scale
+
+    row     2   5
+    call    G4  C5
+    answer  B4  F#4
+    """,
+  times: Times {
+    entries: "0:06 0:10 0:14 0:17 0:20",
+    paces: [111, 120, 139, 167, 214],
+    ending: "0:22 0:26 0:32 0:42",
+  },
+}
+
+pub const longest_reel = Story {
+  notes: """
+    A harvest reel in the barley scale
+
+    row     1   .   .   .   .   .   .   .   .   .   .   .   .   .   .   .   .   .   .   .   .   .   .   .   .   .   .   .   .   .   .   .
+    call    D4  .   .   .   .   .   .   .   .   .   .   .   .   .   .   .   .   .   .   .   .   .   .   .   .   .   .   .   .   .   .   .
+    answer  C#5 .   .   .   .   .   .   .   .   .   .   .   .   .   .   .   .   .   .   .   .   .   .   .   .   .   .   .   .   .   .   .
+    """,
+  times: Times {
+    entries: "0:06 0:23 0:40 0:56 1:12 1:27 1:40 1:52 2:03",
+    paces: [111, 111, 115, 119, 129, 142, 155, 169, 184],
+    ending: "2:13 2:18 2:24 2:34",
+  },
+}
+
+// Typed strains
 
 pub const two_strains = Story {
   notes: """
@@ -243,4 +304,38 @@ pub const seed_7_retuned = Story {
     answer  C5  E4  C4  A3  B3  C4  C5  E4  C4  A3  C4  -
     """,
   times: seed_22.times,
+}
+
+pub const seed_7_in_rye = Story {
+  notes: """
+    A harvest jig in the rye scale, from seed 7
+
+    row     3   4   6   8   7   6   3   4   6   8   6   -
+    call    B4  D5  G5  B5  A5  G5  B4  D5  G5  B5  G5  -
+    answer  F4  C5  F5  A5  D5  F5  F4  C5  F5  A5  F5  -
+    """,
+  times: seed_22.times,
+}
+
+pub const seed_7_three_strains = Story {
+  notes: """
+    A harvest jig in the moon scale, from seed 7
+
+    row A   3   4   6   8   7   6   3   4   6   8   6   -
+    call    E4  G4  C5  E5  D5  C5  E4  G4  C5  E5  C5  -
+    answer  C5  E4  C4  A3  B3  C4  C5  E4  C4  A3  C4  -
+
+    row B   3   2   4   3   -   4   3   2   4   8   6   -
+    call    E4  D4  G4  E4  -   G4  E4  D4  G4  E5  C5  -
+    answer  C5  B4  E4  C5  -   E4  C5  B4  E4  A3  C4  -
+
+    row C   3   4   5   4   2   4   3   4   5   8   6   -
+    call    E4  G4  B4  G4  D4  G4  E4  G4  B4  E5  C5  -
+    answer  C5  E4  D4  E4  B4  E4  C5  E4  D4  A3  C4  -
+    """,
+  times: Times {
+    entries: "0:06 0:12 0:18 0:23 0:27",
+    paces: [74, 80, 93, 112, 138],
+    ending: "0:30 0:37 0:43 0:53",
+  },
 }
