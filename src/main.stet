@@ -1,19 +1,13 @@
 // The command: it reads the options, and saves or prints what the other modules make.
 import cli
-import error
-import io
 import ./dances
 import ./giant { Sleep }
-import ./picture
-import ./recording
-import ./reed
+import ./performance { Performance }
 import ./retunings
-import ./score { Dance }
 import ./seeds
-import ./story
+import ./streams
 import ./tunes { StrainCount, Tune }
 import ./tuning { Retuning, Scale }
-import ./wav
 
 // A bare -- ends the options, but in a row it's also two holds.
 type Word =
@@ -92,85 +86,20 @@ fn chosen(options: Options, retuning: Retuning) -> (Tune, Scale, Int?) {
   (tunes.of(choice.strains, options.order), options.scale else choice.scale, seed)
 }
 
-// Whether two outputs lead to one file, by whatever names. None is standard output.
-fn is_same_place(first: Path?, second: Path?) -> Bool {
-  if first is none and second is none { return true }
-
-  // A stream may have been sent to a file that we can't look up, and so can't save over either.
-  io.is_same_file(
-    first else "/dev/stdout",
-    second else "/dev/stdout",
-  ) catch io.Error { reason: :denied, .. } {
-    false
-  }
+fn Options.sound_path(self) -> Path? {
+  if @out is some(out) { out.path() } else { "dance.wav" }
 }
 
-type Stream = standard_output | standard_error
-
-// The story mustn't end up in the sound or the picture.
-fn free_stream(outputs: [Path?]) -> Stream? {
-  if not outputs.any(output => is_same_place(output, none)) { return :standard_output }
-  if not outputs.any(output => is_same_place(output, "/dev/stderr")) { return :standard_error }
-  none
-}
-
-// A print never fails, so without this, lost output would end the run with 101, as a crash does.
-// If a pipe's reader has left, the runtime ends the run quietly.
-fn check_printed() {
-  if Stdout.flush() is :failed(reason) and reason is not :closed {
-    fail error.other("couldn't write to standard output: {reason}")
-  }
-}
-
-fn tell(told: Str, stream: Stream?) {
-  match stream {
-    some(:standard_output) => {
-      Console.print(told)
-      check_printed()
-    }
-    some(:standard_error) => io.print_error(told)
-    none => {}
-  }
-}
-
-fn save_picture(drawing: Str, path: Path, sound_path: Path?) {
-  if is_same_place(sound_path, path) {
-    fail error.other("the picture would overwrite the sound, so it wasn't saved")
-  }
-
-  io.save_or_print(path, add => add(drawing))
-}
-
-fn perform(tune: Tune, dance: Dance, seed: Int?, options: Options) {
-  // Only the story says how to make this dance again, so it's owed even if something then fails.
-  claim after io.save_or_print(_, _) returned _ { tell called }
-
-  sound_path: Path? = if options.out is some(out) { out.path() } else { "dance.wav" }
-  var outputs: List<Path?> = [sound_path]
-  if options.picture is some(file) { outputs.push(file.path()) }
-
-  // Saving replaces a file, which then no longer looks like the stream that was sent to it.
-  story_stream = free_stream(outputs)
-
-  sound = wav.encode(recording.record(dance), reed.frames_per_second)
-  io.save_or_print(sound_path, add => add(sound))
-
-  told = story.tell(tune, seed, dance)
-  if options.picture is some(file) {
-    drawing = picture.draw(dance, story.title(tune, seed, dance.tuning.scale))
-    save_picture(drawing, file.path(), sound_path) catch e {
-      tell(told, story_stream) catch untold { Log.line("reeds: {untold}") }
-      fail e
-    }
-  }
-
-  tell(told, story_stream)
+// Says what couldn't be saved or printed, and returns the exit code.
+fn report_faults(faults: [LogLine]) -> u8 {
+  for fault in faults { Log.line("reeds: {fault}") }
+  if faults.is_empty() { 0 } else { 1 }
 }
 
 // Prints the help or what's wrong with the options, and returns the exit code.
 fn report_usage(usage: cli.Error) -> u8 {
   code = cli.report(usage)
-  check_printed() catch e { return io.report(1, "reeds: {e}") }
+  streams.check_printed() catch e { return report_faults(["{e}"]) }
   code
 }
 
@@ -198,6 +127,7 @@ fn main() -> u8 {
     return cli.report(cli.invalid("reeds", "--retune: {reason}"))
   }
 
-  perform(tune, dance, seed, options) catch e { return io.report(1, "reeds: {e}") }
-  0
+  performance = Performance { dance, tune, seed }
+  faults = performance.give(options.sound_path(), options.picture?.path()) catch e { ["{e}"] }
+  report_faults(faults)
 }
