@@ -1,5 +1,6 @@
-// The command: it reads the options, and saves or prints what the other modules make.
+// The command: it reads the options, has the dance that they ask for performed, and reports faults.
 import cli
+import ./chance
 import ./dances
 import ./giant { Sleep }
 import ./performance { Performance }
@@ -54,40 +55,51 @@ fn typed_retuning(options: Options) -> Retuning {
   if options.retune.is_empty() { Map() } else { retunings.parse(options.retune.join(",")) }
 }
 
-fn leaves_scale_to_chance(options: Options) -> Bool {
-  typed_row(options.words) is none and options.seed is none and options.scale is none
+fn sound_path(options: Options) -> Path? {
+  if options.out is some(out) { out.path() } else { "dance.wav" }
 }
 
-// Chance draws again while its seed's scale would get the retuning refused, unless they all would.
-fn chance_seed(options: Options, retuning: Retuning) -> Int {
-  is_choosy = leaves_scale_to_chance(options) and Scale.all.any(scale => scale.can_take(retuning))
-  loop {
-    seed = Random.below(100_000)
-    scale = seeds.choose(seed, options.strains else 1).scale
-    if not is_choosy or scale.can_take(retuning) { return seed }
-  }
-}
+// `seed` chose the tune, if the user typed no row. `no_scale_fits` is true if chance looked for a
+// scale that takes the retuning, and there's none.
+data Choice { tune: Tune, scale: Scale, seed: Int? = none, no_scale_fits: Bool = false }
 
-// The tune and the scale, and the seed that chose them if the user typed no row.
-fn chosen(options: Options, retuning: Retuning) -> (Tune, Scale, Int?) {
+fn chosen(options: Options, retuning: Retuning) -> Choice {
   // Chance never picks a scale that gets the retuning refused, if some scale would take it.
   claim if succeeds and typed_row(options.words) is none and options.seed is none {
     every scale: Scale {
-      if options.scale is none and scale.allows(retuning) { result.1.allows(retuning) }
+      if options.scale is none and scale.allows(retuning) { result.scale.allows(retuning) }
     }
   }
 
-  if typed_row(options.words) is some(typed) {
-    return (tunes.parse(typed, options.order), options.scale else :barley, none)
+  claim if succeeds and result.no_scale_fits {
+    every scale: Scale { not scale.allows(retuning) }
   }
 
-  seed = options.seed else chance_seed(options, retuning)
-  choice = seeds.choose(seed, options.strains else 1)
-  (tunes.of(choice.strains, options.order), options.scale else choice.scale, seed)
+  if typed_row(options.words) is some(typed) {
+    return Choice { tune: tunes.parse(typed, options.order), scale: options.scale else :barley }
+  }
+
+  strains = options.strains else 1
+  chance.Draw { seed, no_scale_fits } = if options.seed is some(given) {
+    chance.Draw { seed: given }
+  } else {
+    // If the user names the scale, the seed's own isn't heard, so it needn't take the retuning.
+    chance.draw(strains, if options.scale is none { retuning } else { Map() })
+  }
+
+  seeded = seeds.choose(seed, strains)
+  tune = tunes.of(seeded.strains, options.order)
+  Choice { tune, scale: options.scale else seeded.scale, seed, no_scale_fits }
 }
 
-fn Options.sound_path(self) -> Path? {
-  if @out is some(out) { out.path() } else { "dance.wav" }
+// Works out the dance that the options ask for, or fails with the first reason to refuse them.
+fn prepared(options: Options) -> Performance {
+  retuning = typed_retuning(options)
+  choice = chosen(options, retuning)
+  var dance = dances.compose(choice.tune, choice.scale, options.sleep)
+  if choice.no_scale_fits { fail chance.NoScaleFits {} }
+  dance.retune(retuning)
+  Performance { dance, tune: choice.tune, seed: choice.seed }
 }
 
 // Says what couldn't be saved or printed, and returns the exit code.
@@ -105,29 +117,18 @@ fn report_usage(usage: cli.Error) -> u8 {
 
 fn main() -> u8 {
   options = cli.read<Options>("reeds", prints_help: false) catch e { return report_usage(e) }
-  retuning = typed_retuning(options) catch problem {
-    return cli.report(cli.invalid("reeds", "--retune: {problem.message}"))
-  }
-
-  (tune, scale, seed) = chosen(options, retuning) catch problem {
-    return cli.report(cli.invalid("reeds", problem.text()))
-  }
-
-  var dance = dances.compose(tune, scale, options.sleep) catch unheard {
-    return cli.report(cli.invalid("reeds", unheard.text()))
-  }
-
-  dance.retune(retuning) catch clash {
-    reason: LogLine = if leaves_scale_to_chance(options) {
-      "no scale can take it, since in each a pipe would call with the note that it answers with"
-    } else {
-      clash.text()
+  performance = prepared(options) catch refusal {
+    reason: LogLine = match refusal {
+      tunes.Problem(problem) => problem.text()
+      dances.Unheard(unheard) => unheard.text()
+      retunings.Problem(problem) => "--retune: {problem.message}"
+      tuning.Clash(clash) => "--retune: {clash}"
+      chance.NoScaleFits(misfit) => "--retune: {misfit}"
     }
 
-    return cli.report(cli.invalid("reeds", "--retune: {reason}"))
+    return cli.report(cli.invalid("reeds", reason))
   }
 
-  performance = Performance { dance, tune, seed }
-  faults = performance.give(options.sound_path(), options.picture?.path()) catch e { ["{e}"] }
+  faults = performance.give(sound_path(options), options.picture?.path()) catch e { ["{e}"] }
   report_faults(faults)
 }

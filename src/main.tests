@@ -22,8 +22,8 @@ fn refusal_of(arguments: Str) -> Text {
   refusal.stderr
 }
 
-// What these arguments choose: the tune, the scale and the seed that the story tells.
-fn choice_for(arguments: List<Text>) -> (Tune, Scale, Int?) {
+// What these arguments choose, with no dance made of it.
+fn choice_for(arguments: List<Text>) -> Choice {
   with Env = FakeEnv { arguments, trusts_arguments: true } {
     options = cli.read<Options>("reeds")
     chosen(options, typed_retuning(options))
@@ -89,13 +89,13 @@ test "spaces outside quotes never change a row" {
   if has_option_lookalike(words) {
     expect choice_for(words) fails cli.Error { reason: :unknown_option, .. }
   } else {
-    expect choice_for(words).0.strains[0] == rows.parse(typed)
+    expect choice_for(words).tune.strains[0] == rows.parse(typed)
   }
 }
 
 test "a -- before the row only ends the options" {
-  expect choice_for(["--", "13", "--", "54"]).0.strains[0] == rows.parse("13--54")
-  expect choice_for(["--seed", "7", "--"]).0.strains[0] == seeds.choose(7).strains[0]
+  expect choice_for(["--", "13", "--", "54"]).tune.strains[0] == rows.parse("13--54")
+  expect choice_for(["--seed", "7", "--"]).tune.strains[0] == seeds.choose(7).strains[0]
 }
 
 test "a bad row is refused" with scenarios {
@@ -282,9 +282,9 @@ test "chance chooses among all the scales that take the retuning, and its seed c
     for scale in clashing { arguments += ["--retune", "{clash_in(scale)}"] }
     for _ in 0..60 {
       choice = choice_for(arguments)
-      seed = choice.2 else panic("chance tells its seed")
+      seed = choice.seed else panic("chance tells its seed")
       expect choice_for(arguments + ["--seed", "{seed}"]) == choice
-      picked.add(choice.1)
+      picked.add(choice.scale)
     }
 
     expect picked == Set.of(Scale.all).difference(Set.of(clashing))
@@ -296,6 +296,10 @@ test "a retuning that no scale can take is refused, without naming chance's scal
     expect refusal_of("--retune 1=A4,2=B4,3=B4")
       == "reeds: --retune: no scale can take it, since in each a pipe would call "
         + "with the note that it answers with (see --help)\n"
+
+    // A fault in the order is named first.
+    expect refusal_of("--strains 2 --order AAAAAAAAB --sleep light --retune 1=A4,2=B4,3=B4")
+      .contains("strain B is never reached")
   })
 }
 
