@@ -6,6 +6,17 @@ import ./tunes { Tune }
 import ./tuning { Way }
 import ./village { Player, villagers }
 
+// These numbers are the rules' own. Only claims and proofs may use them, and the rules use none of
+// the code's, since one slip would then change both.
+pub const snores = 3
+pub const first_step_ms = 270
+
+// Apart from the held breath, his breath is never still for longer than this.
+pub const longest_turn_ms = 750
+
+// How many breaths he has taken after the snores and this many rounds, each a call and its answer.
+pub spec fn breaths_after(rounds: Int) -> Int { snores + 2 * rounds }
+
 // The lilt may make a pipe late, by up to a seventh of a step.
 pub spec fn opens_on(note: Note, step: Int, step_ms: Int) -> Bool {
   0 <= 7 * (note.from - step * step_ms) <= step_ms
@@ -97,13 +108,14 @@ pub spec fn is_round(breath: Breath, tune: Tune, round: Int, way: Way) -> Bool {
     and has_players(breath.notes, villagers[..round + 1])
 }
 
-// After three snores come this many rounds, each a call and then its answer.
+// After the snores come this many rounds, each a call and then its answer.
 pub spec fn begins_with_rounds(breaths: [Breath], tune: Tune, rounds: Int) -> Bool {
   0 <= rounds
-    and breaths.size >= 3 + 2 * rounds
-    and every at in 0..3 { breaths[at].scene is :snoring }
-    and every at in 3..3 + 2 * rounds {
-      is_round(breaths[at], tune, (at - 3) / 2, if at % 2 == 1 { :outward } else { :inward })
+    and breaths.size >= breaths_after(rounds)
+    and every at in 0..snores { breaths[at].scene is :snoring }
+    and every at in snores..breaths_after(rounds) {
+      way: Way = if (at - snores) % 2 == 0 { :outward } else { :inward }
+      is_round(breaths[at], tune, (at - snores) / 2, way)
     }
 }
 
@@ -140,7 +152,7 @@ pub proof fn named_are_heard(breaths: [Breath], tune: Tune, rounds: Int) {
     any call in 0..breaths.size { is_heard_at(breaths, tune.strains[strain], call) }
   } by {
     if tune.order.find(strain) is some(round) {
-      call = 3 + 2 * round
+      call = breaths_after(round)
 
       // The first round that names a strain has both its call and its answer.
       prove is_round(breaths[call], tune, round, :outward)
@@ -149,9 +161,15 @@ pub proof fn named_are_heard(breaths: [Breath], tune: Tune, rounds: Int) {
   }
 }
 
-// The first round's step is 270 ms, so this is at least twice its pace.
+pub spec fn starts_slow(breaths: [Breath]) -> Bool {
+  breaths[snores].scene is :round(:piper, _, step_ms) and step_ms == first_step_ms
+}
+
+// He pants at twice the first round's pace or more.
 pub spec fn is_racing(breath: Breath) -> Bool {
-  breath.scene is :panting(step_ms) and 2 * step_ms <= 270 and breath.length_ms() <= 6 * step_ms
+  breath.scene is :panting(step_ms)
+    and 2 * step_ms <= first_step_ms
+    and breath.length_ms() <= 6 * step_ms
 }
 
 spec fn is_held(breath: Breath) -> Bool {
@@ -162,10 +180,10 @@ spec fn is_held(breath: Breath) -> Bool {
 pub spec fn runs_its_course(breaths: [Breath], tune: Tune, rounds: Int) -> Bool {
   held = breaths.size - 2
   1 <= rounds
-    and 3 + 2 * rounds < held
+    and breaths_after(rounds) < held
     and begins_with_rounds(breaths, tune, rounds)
-    and breaths[3].scene is :round(:piper, _, 270)
-    and every at in 3 + 2 * rounds..held { is_racing(breaths[at]) }
+    and starts_slow(breaths)
+    and every at in breaths_after(rounds)..held { is_racing(breaths[at]) }
     and is_held(breaths[held])
-    and every at, breath in breaths { at == held or breath.still_ms <= 750 }
+    and every at, breath in breaths { at == held or breath.still_ms <= longest_turn_ms }
 }

@@ -123,22 +123,17 @@ fn snoring(way: Way) -> Breath {
 
 // The breaths so far keep the rules, and one with this pace and this many steps may come next.
 spec fn can_go_on(breaths: [Breath], tune: Tune, step_ms: Int, steps: Int) -> Bool {
-  starts_slow = if breaths.size > 3 {
-    breaths[3].scene is :round(:piper, _, 270)
-  } else {
-    step_ms == 270
-  }
-
-  starts_slow
+  has_begun = breaths.size > rules.snores
+  (if has_begun { rules.starts_slow(breaths) } else { step_ms == rules.first_step_ms })
     and rules.never_slows(breaths)
-    and every done in breaths { done.still_ms <= 750 }
+    and every done in breaths { done.still_ms <= rules.longest_turn_ms }
     and every done in breaths { rules.carries_strain(done, tune) }
     and every done in breaths { rules.keeps_pace(done, step_ms, steps * step_ms) }
 }
 
 // The next breath may always be faster or shorter.
 proof fn may_hurry(done: [Breath], tune: Tune, step_ms: Int, steps: Int, faster: Int, fewer: Int) {
-  require can_go_on(done, tune, step_ms, steps), done.size > 3
+  require can_go_on(done, tune, step_ms, steps), done.size > rules.snores
   require 0 <= faster <= step_ms, 0 <= fewer <= steps
   claim can_go_on(done, tune, faster, fewer)
 }
@@ -149,8 +144,9 @@ proof fn goes_on(done: [Breath], breath: Breath, tune: Tune, steps: Int, faster:
     and can_go_on(done, tune, step_ms, steps)
     and breath.length_ms() == steps * step_ms
     and 0 <= faster <= step_ms
-  require steps >= 0, breath.still_ms <= 750, rules.carries_strain(breath, tune)
-  require done.size > 3 or (done.size == 3 and breath.scene is :round(:piper, _, _))
+  require steps >= 0, breath.still_ms <= rules.longest_turn_ms, rules.carries_strain(breath, tune)
+  require done.size > rules.snores
+    or (done.size == rules.snores and breath.scene is :round(:piper, _, _))
   claim can_go_on(done + [breath], tune, faster, steps)
 }
 
@@ -204,7 +200,8 @@ pub fn compose(tune: Tune, scale: Scale, sleep: Sleep) -> Dance {
   for round, newcomer in villagers {
     invariant players == villagers[..round]
     invariant if round <= 3 { sleeper.stir <= 600 * round }
-    invariant breaths.size == 3 + 2 * round and rules.begins_with_rounds(breaths, tune, round)
+    invariant breaths.size == rules.breaths_after(round)
+      and rules.begins_with_rounds(breaths, tune, round)
     invariant can_go_on(breaths, tune, sleeper.step_ms(), steps_in(tune.strains[0]))
 
     if sleeper.is_waking() { break }
@@ -232,7 +229,7 @@ pub fn compose(tune: Tune, scale: Scale, sleep: Sleep) -> Dance {
   spec last_pace = sleeper.step_ms()
   sleeper.startle()
   last_phrase = phrases.of(tune.strains[tune.strain_in(players.size - 1)])
-  spec first_pant = 3 + 2 * players.size
+  spec first_pant = rules.breaths_after(players.size)
   spec beat = last_phrase.meter.steps_per_beat
   proof may_hurry(breaths, tune, last_pace, steps_in(tune.strains[0]), sleeper.step_ms(), 2 * beat)
   for number, beats in pants {
@@ -251,10 +248,10 @@ pub fn compose(tune: Tune, scale: Scale, sleep: Sleep) -> Dance {
     proof may_hurry(breaths, tune, pace, beats * beat, pace, (pants.get(number + 1) else 1) * beat)
   }
 
-  prove every done in breaths { done.still_ms <= 750 }
+  prove every done in breaths { done.still_ms <= rules.longest_turn_ms }
   breaths.push(ending.gasp(players, scale))
   breaths.push(ending.sigh(scale))
-  prove breaths[breaths.size - 1].still_ms <= 750
+  prove breaths[breaths.size - 1].still_ms <= rules.longest_turn_ms
   prove rules.runs_its_course(breaths, tune, players.size)
   prove rules.all_are_heard(breaths, tune) by { rules.named_are_heard(breaths, tune, players.size) }
   Dance { tuning: Tuning(scale), breaths }
