@@ -1,4 +1,6 @@
 // Turns a tune into a whole dance.
+part lemmas/dances
+
 import ./dance_rules as rules
 import ./ending
 import ./giant { Giant, Sleep, open_ms }
@@ -121,35 +123,6 @@ fn snoring(way: Way) -> Breath {
   Breath { scene: :snoring, way, blow_ms, still_ms: 450, notes }
 }
 
-// The breaths so far keep the rules, and one with this pace and this many steps may come next.
-spec fn can_go_on(breaths: [Breath], tune: Tune, step_ms: Int, steps: Int) -> Bool {
-  has_begun = breaths.size > rules.snores
-  (if has_begun { rules.starts_slow(breaths) } else { step_ms == rules.first_step_ms })
-    and rules.never_slows(breaths)
-    and every done in breaths { done.still_ms <= rules.longest_turn_ms }
-    and every done in breaths { rules.carries_strain(done, tune) }
-    and every done in breaths { rules.keeps_pace(done, step_ms, steps * step_ms) }
-}
-
-// The next breath may always be faster or shorter.
-proof fn may_hurry(done: [Breath], tune: Tune, step_ms: Int, steps: Int, faster: Int, fewer: Int) {
-  require can_go_on(done, tune, step_ms, steps), done.size > rules.snores
-  require 0 <= faster <= step_ms, 0 <= fewer <= steps
-  claim can_go_on(done, tune, faster, fewer)
-}
-
-// After a breath that may come next, so may a faster one with as many steps.
-proof fn goes_on(done: [Breath], breath: Breath, tune: Tune, steps: Int, faster: Int) {
-  require breath.scene.step_ms() is some(step_ms)
-    and can_go_on(done, tune, step_ms, steps)
-    and breath.length_ms() == steps * step_ms
-    and 0 <= faster <= step_ms
-  require steps >= 0, breath.still_ms <= rules.longest_turn_ms, rules.carries_strain(breath, tune)
-  require done.size > rules.snores
-    or (done.size == rules.snores and breath.scene is :round(:piper, _, _))
-  claim can_go_on(done + [breath], tune, faster, steps)
-}
-
 // The rounds would end before this strain has had one.
 pub data Unheard { strain: Strain, rounds: Int }
 
@@ -168,8 +141,94 @@ fn check_all_heard(tune: Tune, rounds: Size) {
   }
 }
 
+// One breath of a round, at the pace that he's breathing. Its racket then stirs him.
+fn round_breath(edit sleeper: Giant, tune: Tune, round: Size, way: Way) -> Breath {
+  proved require round < villagers.size
+  claim rules.is_round(result, tune, round, way) and rules.carries_strain(result, tune)
+  claim result.scene == :round(villagers[round], tune.strain_in(round), (old sleeper).step_ms())
+  claim result.length_ms() == steps_in(tune.strains[0]) * (old sleeper).step_ms()
+  claim result.still_ms <= rules.longest_turn_ms
+  claim sleeper.step_ms() <= (old sleeper).step_ms()
+  claim if round < 3 { sleeper.stir <= (old sleeper).stir + trio_racket }
+
+  strain = tune.strain_in(round)
+  scene: Scene = :round(villagers[round], strain, sleeper.step_ms())
+  var breath = danced(phrases.of(tune.strains[strain]), villagers[..round + 1], scene, way)
+  sleeper.hear(giant.racket(breath))
+
+  // His own snore doesn't stir him, so it's added after the racket is heard.
+  if way is :inward and sleeper.is_snoring() { breath.notes.push(snore(breath.blow_ms / 3)) }
+  breath
+}
+
 // A round is one breath out and one breath in. Rounds go on until he can bear no more, or until
-// the whole village has joined, which nobody could sleep through.
+// the whole village has joined, which nobody could sleep through. Returns how many there were.
+fn add_rounds(edit breaths: List<Breath>, edit sleeper: Giant, tune: Tune) -> Size {
+  proved require sleeper.stir == 0 and has_rounds(breaths, tune, 0, sleeper.step_ms())
+  claim has_rounds(breaths, tune, result, sleeper.step_ms())
+
+  // Three villagers can't wake him.
+  claim 4 <= result <= villagers.size
+
+  spec steps = steps_in(tune.strains[0])
+  for round in 0..villagers.size {
+    invariant has_rounds(breaths, tune, round, sleeper.step_ms())
+    invariant if round <= 3 { sleeper.stir <= 2 * trio_racket * round }
+
+    if sleeper.is_waking() { return round }
+    for way in Way.all {
+      invariant can_go_on(breaths, tune, sleeper.step_ms(), steps)
+
+      breath = round_breath(edit sleeper, tune, round, way)
+      proof goes_on(breaths, breath, tune, steps, sleeper.step_ms(), steps)
+      breaths.push(breath)
+    }
+  }
+
+  villagers.size
+}
+
+// One panting breath, in which all who have joined play these opening beats of the phrase.
+fn pant(edit sleeper: Giant, phrase: Phrase, beats: Int, players: [Player], way: Way) -> Breath {
+  proved require sleeper.is_waking() and 1 <= beats <= 2
+  claim result.scene == :panting((old sleeper).step_ms()) and rules.is_racing(result)
+  claim result.length_ms() == beats * phrase.meter.steps_per_beat * (old sleeper).step_ms()
+  claim result.still_ms <= rules.longest_turn_ms
+  claim sleeper.is_waking() and sleeper.step_ms() <= (old sleeper).step_ms()
+
+  breath = danced(phrase.opening(beats), players, :panting(sleeper.step_ms()), way)
+  sleeper.hear(giant.racket(breath) / 4)  // A pant is over too soon to stir him as much.
+  breath
+}
+
+// The end of the rounds startles him, and he pants on the last round's strain.
+fn add_panting(edit breaths: List<Breath>, edit sleeper: Giant, tune: Tune, rounds: Size) {
+  proved require 1 <= rounds <= villagers.size
+  proved require has_rounds(breaths, tune, rounds, sleeper.step_ms())
+  claim has_panted(breaths, tune, rounds)
+
+  sleeper.startle()
+  phrase = phrases.of(tune.strains[tune.strain_in(rounds - 1)])
+  spec first_pant = rules.breaths_after(rounds)
+  spec beat = phrase.meter.steps_per_beat
+  spec last_pace = (old sleeper).step_ms()
+  proof may_hurry(breaths, tune, last_pace, steps_in(tune.strains[0]), sleeper.step_ms(), 2 * beat)
+
+  for number, beats in pants {
+    invariant sleeper.is_waking() and breaths.size == first_pant + number
+    invariant rules.begins_with_rounds(breaths, tune, rounds)
+    invariant every at in first_pant..breaths.size { rules.is_racing(breaths[at]) }
+    invariant can_go_on(breaths, tune, sleeper.step_ms(), beats_in_pant(number) * beat)
+
+    way: Way = if number % 2 == 0 { :outward } else { :inward }
+    breath = pant(edit sleeper, phrase, beats, villagers[..rounds], way)
+    spec next_steps = beats_in_pant(number + 1) * beat
+    proof goes_on(breaths, breath, tune, beats * beat, sleeper.step_ms(), next_steps)
+    breaths.push(breath)
+  }
+}
+
+// He snores, the village dances its rounds, and he pants. Then he holds his breath, and sighs.
 pub fn compose(tune: Tune, scale: Scale, sleep: Sleep) -> Dance {
   claim if succeeds { result.tuning == Tuning(scale) and result.breaths.size >= 2 }
   claim if succeeds {
@@ -192,67 +251,19 @@ pub fn compose(tune: Tune, scale: Scale, sleep: Sleep) -> Dance {
 
   claim if succeeds { rules.all_are_heard(result.breaths, tune) }
 
-  // Three villagers can't wake him, so a single row or the default order is never refused.
+  // There are at least four rounds, so a single row or the default order is never refused.
   claim if tune.strains.size == 1 or tune.has_default_order() { succeeds }
 
-  var sleeper = Giant(sleep), players = List<Player>()
+  var sleeper = Giant(sleep)
   var breaths: List<Breath> = [snoring(:inward), snoring(:outward), snoring(:inward)]
-  for round, newcomer in villagers {
-    invariant players == villagers[..round]
-    invariant if round <= 3 { sleeper.stir <= 600 * round }
-    invariant breaths.size == rules.breaths_after(round)
-      and rules.begins_with_rounds(breaths, tune, round)
-    invariant can_go_on(breaths, tune, sleeper.step_ms(), steps_in(tune.strains[0]))
-
-    if sleeper.is_waking() { break }
-    players.push(newcomer)
-    strain = tune.strain_in(round)
-    phrase = phrases.of(tune.strains[strain])
-    for way in Way.all {
-      invariant can_go_on(breaths, tune, sleeper.step_ms(), steps_in(tune.strains[0]))
-
-      var breath = danced(phrase, players, :round(newcomer, strain, sleeper.step_ms()), way)
-      prove rules.carries_strain(breath, tune)
-      sleeper.hear(giant.racket(breath))
-      if way is :inward and sleeper.is_snoring() { breath.notes.push(snore(breath.blow_ms / 3)) }
-      prove rules.carries_strain(breath, tune)
-      prove rules.is_round(breath, tune, round, way)
-      proof goes_on(breaths, breath, tune, phrase.steps, sleeper.step_ms())
-      breaths.push(breath)
-    }
-  }
-
-  prove players.size >= 4
+  rounds = add_rounds(edit breaths, edit sleeper, tune)
   proof rules.plain_orders_are_prompt(tune)
-  check_all_heard(tune, players.size)
-
-  spec last_pace = sleeper.step_ms()
-  sleeper.startle()
-  last_phrase = phrases.of(tune.strains[tune.strain_in(players.size - 1)])
-  spec first_pant = rules.breaths_after(players.size)
-  spec beat = last_phrase.meter.steps_per_beat
-  proof may_hurry(breaths, tune, last_pace, steps_in(tune.strains[0]), sleeper.step_ms(), 2 * beat)
-  for number, beats in pants {
-    invariant sleeper.is_waking() and breaths.size == first_pant + number
-    invariant rules.begins_with_rounds(breaths, tune, players.size)
-    invariant every at in first_pant..breaths.size { rules.is_racing(breaths[at]) }
-    invariant can_go_on(breaths, tune, sleeper.step_ms(), (pants.get(number) else 1) * beat)
-
-    way: Way = if number % 2 == 0 { :outward } else { :inward }
-    breath = danced(last_phrase.opening(beats), players, :panting(sleeper.step_ms()), way)
-    sleeper.hear(giant.racket(breath) / 4)  // A pant is over too soon to stir him as much.
-    spec pace = sleeper.step_ms()
-    prove rules.is_racing(breath)
-    proof goes_on(breaths, breath, tune, beats * beat, pace)
-    breaths.push(breath)
-    proof may_hurry(breaths, tune, pace, beats * beat, pace, (pants.get(number + 1) else 1) * beat)
-  }
-
-  prove every done in breaths { done.still_ms <= rules.longest_turn_ms }
-  breaths.push(ending.gasp(players, scale))
+  check_all_heard(tune, rounds)
+  add_panting(edit breaths, edit sleeper, tune, rounds)
+  breaths.push(ending.gasp(villagers[..rounds], scale))
   breaths.push(ending.sigh(scale))
-  prove breaths[breaths.size - 1].still_ms <= rules.longest_turn_ms
-  prove rules.runs_its_course(breaths, tune, players.size)
-  prove rules.all_are_heard(breaths, tune) by { rules.named_are_heard(breaths, tune, players.size) }
+
+  prove rules.runs_its_course(breaths, tune, rounds)
+  prove rules.all_are_heard(breaths, tune) by { rules.named_are_heard(breaths, tune, rounds) }
   Dance { tuning: Tuning(scale), breaths }
 }
