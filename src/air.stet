@@ -1,4 +1,6 @@
 // The one supply of air that all open pipes share. Fractions here are in thousandths.
+part lemmas/air
+
 import ./score { Breath, Note }
 
 pub const full = 1000
@@ -30,18 +32,6 @@ pub fn Air.sag_cents(self) -> Int {
 // How far a note is from its true pitch.
 pub fn Air.bend_cents(self, note: Note) -> Int {
   (note.player.detune - @sag_cents()) * (full - @calm) / full
-}
-
-pub proof fn more_pipes_never_help(few: Air, many: Air, note: Note) {
-  require few.wind == many.wind, few.calm == many.calm, few.crowd <= many.crowd
-  claim many.pressure() <= few.pressure()
-  claim many.bend_cents(note) <= few.bend_cents(note)
-}
-
-// The ear hears a tenth of a semitone. But nothing may droop as far as the next whole tone.
-pub proof fn big_chords_sag(air: Air, note: Note) {
-  claim if air.crowd >= 7000 and air.calm == 0 { air.bend_cents(note) <= note.player.detune - 30 }
-  claim air.bend_cents(note) > -200
 }
 
 // Rises from nothing at `from` to full at `until`.
@@ -122,6 +112,8 @@ pub fn of(breath: Breath) -> List<Air> {
   airs
 }
 
+// What's promised of the air. The steps toward these promises are in lemmas/air.stet.
+
 // Two breaths are alike, except that `many` has always had at least as many pipes open as `few`.
 pub proof fn opening_more_never_helps(
   few: Breath,
@@ -138,19 +130,12 @@ pub proof fn opening_more_never_helps(
   claim crowded.pressure() <= roomy.pressure()
   claim crowded.bend_cents(note) <= roomy.bend_cents(note)
 
-  // However his chest lags, it never feels the smaller crowd as the greater.
   more_pipes_are_felt(few.notes, many.notes, ms + 1)
-  more_pipes_never_help(roomy, crowded, note)
+  a_bigger_crowd_never_helps(roomy, crowded, note)
 }
 
-proof fn more_pipes_are_felt(few: [Note], many: [Note], elapsed: Int) {
-  require every at in 0..elapsed { open_at(few, at) <= open_at(many, at) }
-  claim felt(few, elapsed) <= felt(many, elapsed)
-
-  if elapsed > 0 { more_pipes_are_felt(few, many, elapsed - 1) }
-}
-
-// Eight pipes have been open for 120 ms. Only the sigh can lift them, after its first third.
+// Eight pipes that have been open for 120 ms sag by three times the 10 cents that the ear can hear.
+// Only the sigh can lift them, after its first third.
 pub proof fn eight_pipes_sag(breath: Breath, note: Note, ms: Size) {
   require 119 <= ms < breath.blow_ms, breath.scene is not :sigh or 3 * ms <= breath.blow_ms
   require every at in ms - 119..=ms { open_at(breath.notes, at) >= 8 }
@@ -159,15 +144,9 @@ pub proof fn eight_pipes_sag(breath: Breath, note: Note, ms: Size) {
   }
 
   eight_pipes_are_felt(breath.notes, ms - 119, 120)
-}
 
-// Of eight open pipes, he feels at least four after 40 ms, six after 80, and seven after 120.
-proof fn eight_pipes_are_felt(notes: [Note], from: Int, held: Int) {
-  require from >= 0, 0 <= held <= 120
-  require every at in from..from + held { open_at(notes, at) >= 8 }
-  claim felt(notes, from + held) >= min(100 * held, min(2000 + 50 * held, 4000 + 25 * held))
-
-  if held > 0 { eight_pipes_are_felt(notes, from, held - 1) }
+  // The crowd that he feels by then is enough.
+  if of(breath) returns airs { a_crowd_of_seven_sags(airs[ms], note) }
 }
 
 pub proof fn three_pipes_never_sag(breath: Breath, ms: Size) {
@@ -176,3 +155,6 @@ pub proof fn three_pipes_never_sag(breath: Breath, ms: Size) {
 
   prove every elapsed in 0..=ms + 1 { felt(breath.notes, elapsed) <= 3000 }
 }
+
+// However crowded the air is, no pipe droops as far as the next whole tone.
+pub proof fn no_pipe_sags_a_tone(air: Air, note: Note) { claim air.bend_cents(note) > -200 }
