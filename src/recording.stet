@@ -38,7 +38,9 @@ fn play(edit mix: [F64], note: Note, hertz: F64, edit tongue: Reed, airs: [Air])
 }
 
 // The sound of the part of a breath in which the wind blows, at no particular level.
-fn blown(breath: Breath, tuning: Tuning, seed: Int) -> List<i32> {
+// `stagger` decides where in its swing each reed starts, and how its hiss and flutter go. It has
+// nothing to do with the user's seed, which only chooses the strains and the scale.
+fn blown(breath: Breath, tuning: Tuning, stagger: Int) -> List<i32> {
   claim result.size == breath.blow_ms * samples_per_ms
   claim play.calls.size == breath.notes.size
 
@@ -50,22 +52,28 @@ fn blown(breath: Breath, tuning: Tuning, seed: Int) -> List<i32> {
     if breath.way is :inward { voice.buzz_hertz *= 0.55 }
 
     hertz = tuning.hertz(note.pipe, breath.way).ldexp(note.player.octave)
-    var tongue = Reed(voice, seed + number)
+    var tongue = Reed(voice, stagger + number)
     play(edit mix, note, hertz, edit tongue, airs)
   }
 
   mix.map(sample => i32((sample * 1e6).to_int() else panic("a reed's sound is finite")))
 }
 
-// A seed decides where in its swing each reed starts. Once the last chord is in tune its reeds no
-// longer drift, so those that share a pitch or an overtone can cancel for as long as it lasts.
-// These seeds leave every note strong, without a high peak that would turn the whole dance down.
+// Once the last chord is in tune its reeds no longer drift, so those that share a pitch or an
+// overtone can cancel for as long as it lasts. These staggers were found by search. They leave
+// every note strong, without a high peak that would turn the whole dance down.
 // If the sigh or a voice changes, try others until the tests pass, as about one in four will.
-table sigh_seed(scale: Scale) -> Int {
+table sigh_stagger(scale: Scale) -> Int {
   :barley => 499
   :rye    => 11
   :moon   => 540
   :ember  => 21
+}
+
+// Any other breath's stagger is its place in the recording. That differs for each, so no two start
+// their reeds alike, and it depends only on the dance, so the same dance makes the same file.
+fn stagger_of(breath: Breath, scale: Scale, samples_before: Size) -> Int {
+  if breath.scene is :sigh { sigh_stagger(scale) } else { samples_before }
 }
 
 spec fn is_loudest(sample: i32, sound: [i32]) -> Bool {
@@ -120,8 +128,8 @@ pub fn record(dance: Dance) -> List<i16> {
   claim before blown(breath, tuning, _) { tuning == dance.tuning_in(breath.scene) }
 
   // Nothing but the scale decides how the sigh sounds, so the tests can listen to every one.
-  claim before blown(breath, _, seed) {
-    if breath.scene is :sigh { seed == sigh_seed(dance.tuning.scale) }
+  claim before blown(breath, _, stagger) {
+    if breath.scene is :sigh { stagger == sigh_stagger(dance.tuning.scale) }
   }
 
   claim result.size == samples_in(dance.breaths)
@@ -129,7 +137,8 @@ pub fn record(dance: Dance) -> List<i16> {
     if is_still(dance.breaths, at) { result[at] == 0 }
   }
 
-  claim every sample in result { -32_000 < sample < 32_000 }
+  // No sample is louder than 1 dB below full scale. This doesn't name `ceiling`, which it checks.
+  claim every sample in result { -29_200 <= sample <= 29_200 }
 
   var sound = List<i32>()
   for done, breath in dance.breaths {
@@ -138,8 +147,8 @@ pub fn record(dance: Dance) -> List<i16> {
       if is_still(dance.breaths[..done], at) { sound[at] == 0 }
     }
 
-    seed = if breath.scene is :sigh { sigh_seed(dance.tuning.scale) } else { sound.size }
-    sound.extend(blown(breath, dance.tuning_in(breath.scene), seed))
+    stagger = stagger_of(breath, dance.tuning.scale, samples_before: sound.size)
+    sound.extend(blown(breath, dance.tuning_in(breath.scene), stagger))
     sound.grow_by(breath.still_ms * samples_per_ms, 0)
   }
 

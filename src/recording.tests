@@ -86,7 +86,7 @@ test "even the last note of a crowded round reaches the sound" {
   // Another pipe draws the same air, so only its own sound can differ.
   var other = copy breath
   other.notes[other.notes.size - 1].pipe = 1
-  expect blown(breath, Tuning(:barley), seed: 0) != blown(other, Tuning(:barley), seed: 0)
+  expect blown(breath, Tuning(:barley), stagger: 0) != blown(other, Tuning(:barley), stagger: 0)
 }
 
 fn round_of(dance: Dance, newcomer: village.Player, way: tuning.Way) -> Breath {

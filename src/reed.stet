@@ -26,8 +26,9 @@ pub type Reed {
   throat_band: F64 = 0.0,
 }
 
-pub fn Reed.new(voice: Voice, seed: Int) -> Reed {
-  var eddies = random.new(seed)
+// Reeds with different staggers start at different points in their swing, and meet other eddies.
+pub fn Reed.new(voice: Voice, stagger: Int) -> Reed {
+  var eddies = random.new(stagger)
   turn = eddies.float()
   Reed { voice, eddies, turn }
 }

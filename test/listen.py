@@ -39,7 +39,7 @@ def check(row, scale, sleep, home_hertz, *options):
         return (60 * int(minutes) + int(seconds)) * RATE
 
     assert len(left) // RATE * RATE == told("He sleeps on")
-    assert 25000 < max(max(samples), -min(samples)) < 32000
+    assert max(max(samples), -min(samples)) == 29200
 
     # The held breath is silent, and so is the end.
     sigh = told("He sighs")
