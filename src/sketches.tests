@@ -1,9 +1,17 @@
-// Makes tunes for the tests out of generated values, since generated rows are seldom of one length.
+// Makes breaths and tunes for the tests.
 import random
 import ./phrases
 import ./rows { Row }
+import ./score { Breath, Note }
 import ./tunes { Strains, Tune }
+import ./tuning { Way }
 
+// A breath of a round, with just these notes in it.
+pub fn breath_of(notes: List<Note>, blow_ms: Size, way: Way = :outward) -> Breath {
+  Breath { scene: :round(:piper, 0, 200), way, blow_ms, still_ms: 100, notes }
+}
+
+// A tune is made out of these generated values, since generated rows are seldom of one length.
 pub data Sketch { rows: Strains, order_seed: Int }
 
 // A row of another length is cut or repeated to the size of the first.

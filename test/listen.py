@@ -1,7 +1,6 @@
 #!/usr/bin/env python3
 """Runs the longest, the busiest and the shortest rows, and reads the files as other programs do."""
 import array
-import cmath
 import itertools
 import math
 import os
@@ -10,13 +9,7 @@ import subprocess
 import wave
 from xml.etree import ElementTree
 
-RATE = 48000
-
-
-def strength(sound, hertz):
-    return abs(sum(
-        sample * (1 - math.cos(math.tau * at / len(sound))) * cmath.exp(-1j * math.tau * hertz * at / RATE)
-        for at, sample in enumerate(sound)))
+from ear import RATE, strength
 
 
 def silences(sound):

@@ -1,13 +1,13 @@
 #!/usr/bin/env python3
 """Writes down the first call and its answer from the saved WAV alone, and compares them with the row."""
 import array
-import cmath
-import math
 import os
 import subprocess
 import wave
 
-PER_MS = 48
+from ear import RATE, strength
+
+PER_MS = RATE // 1000
 SNORING_MS = 6150
 LETTERS = "C C# D D# E F F# G G# A A# B".split()
 
@@ -16,11 +16,8 @@ def between(sound, from_ms, until_ms):
     return sound[round(from_ms * PER_MS):round(until_ms * PER_MS)]
 
 
-def strength(sound, midi):
-    turn = math.tau * 440 * 2 ** ((midi - 69) / 12) / (1000 * PER_MS)
-    return abs(sum(
-        sample * (1 - math.cos(math.tau * at / len(sound))) * cmath.exp(-1j * turn * at)
-        for at, sample in enumerate(sound))) / len(sound)
+def hertz(midi):
+    return 440 * 2 ** ((midi - 69) / 12)
 
 
 def step_ms_of(breath, steps):
@@ -34,7 +31,7 @@ def step_ms_of(breath, steps):
 
 def pitch(sound, faint):
     """The lowest strong pitch, since the others are its overtones. It's None if all are faint."""
-    heard = {midi: strength(sound, midi) for midi in range(55, 86)}
+    heard = {midi: strength(sound, hertz(midi)) for midi in range(55, 86)}
     loudest = max(heard.values())
     if loudest < faint:
         return None
@@ -46,13 +43,13 @@ def transcribe(breath, steps, step_ms):
         return between(breath, from_step * step_ms, until_step * step_ms)
 
     # A row starts with a pipe, which shows how loud one is.
-    faint = strength(part(0.3, 0.65), pitch(part(0.3, 0.65), 0)) / 2
+    faint = strength(part(0.3, 0.65), hertz(pitch(part(0.3, 0.65), 0))) / 2
     signs = []
     for step in range(steps):
         midi = pitch(part(step + 0.3, step + 0.65), faint)
         if midi is None:
             signs.append(".")
-        elif step > 0 and midi == before and strength(part(step - 0.1, step), midi) > faint:
+        elif step > 0 and midi == before and strength(part(step - 0.1, step), hertz(midi)) > faint:
             signs.append("-")
         else:
             signs.append(f"{LETTERS[midi % 12]}{midi // 12 - 1}")
