@@ -2,28 +2,29 @@ import ./dances
 import ./giant { Sleep }
 import ./retunings
 import ./sketches { Sketch }
+import ./svg { Element, elements_in }
+
+fn all_named(drawn: [Element], name: Str) -> List<Element> {
+  drawn.filter(element => element.name == name)
+}
 
 test "the picture has a stroke for every note, and a gust for every breath" {
   tune = tunes.parse(each("1", "8.", "1346-54.", "1-3-5-7"))
   dance = dances.compose(tune, each(tuning.Scale.all), :deep)
-  svg = draw(dance, "Oats & beans")
-  expect svg.count("<polyline") == dance.breaths.sum(breath => breath.notes.size)
-  expect svg.count("<polygon") == dance.breaths.size
-  expect svg.contains("Oats &amp; beans")
+  drawn = elements_in(draw(dance, "Oats & beans"))
+  expect all_named(drawn, "polyline").size == dance.breaths.sum(breath => breath.notes.size)
+  expect all_named(drawn, "polygon").size == dance.breaths.size
+  expect all_named(drawn, "text").any(words => words.text.contains("Oats &amp; beans"))
 }
 
 data Name { x: F64, y: F64, text: Text }
 
 // Reads back the names that are drawn.
 fn names_in(dance: Dance) -> List<Name> {
-  landmarks(dance).filter_map(mark => {
-    xml = mark.xml()
-    [_, x, _, y, rest] = xml.split_in(quotes).list() else return none
-    Name { x: try x.to_float(), y: try y.to_float(), text: rest[1..].trim_suffix("</text>") }
-  })
+  drawn = landmarks(dance).flat_map(mark => elements_in(mark.xml()))
+  all_named(drawn, "text")
+    .map(name => Name { x: name.number("x"), y: name.number("y"), text: name.text })
 }
-
-const quotes = ascii_set("'\"")
 
 fn names_for(text: Str, letters: Str) -> Text {
   names_in(dances.compose(tunes.parse(text, letters), :barley, :light))
@@ -57,13 +58,8 @@ test "names don't overlap, in any order of a quiet and a noisy strain" {
 
 // Reads back where each stroke of a breath begins, down from the top.
 fn depths_in(group: Html) -> List<F64> {
-  xml = group.xml()
-  xml.split_text("<polyline").list()[1..].map(line => {
-    line.split_in(point_ends).get(2)?.to_float() else panic("a stroke has a point")
-  })
+  all_named(elements_in(group.xml()), "polyline").map(line => line.numbers("points")[1])
 }
-
-const point_ends = ascii_set(", ")
 
 test "a retuned pipe is named anew, and its calls move in the sky while they dance" {
   plain = dances.compose(tunes.parse("1346-54."), :barley, :deep)
@@ -107,68 +103,42 @@ fn patch_around(what: Str, points: [(F64, F64)], stroke_width: F64) -> Patch {
   }
 }
 
-fn attribute(tag: Str, name: Str) -> Str? {
-  rest = try tag.cut_text(" {name}=").1
-  rest.split_in(quotes).get(1)
-}
-
-const separators = ascii_set(", ()")
-
-fn numbers(tag: Str, name: Str) -> List<F64> {
-  listed = attribute(tag, name) else panic("the tag has no such attribute")
-  listed.split_in(separators).filter_map(word => word.to_float())
-}
-
 // All that's written in the picture, but for the numbers on the pipes, which cover what's behind.
-fn words_in(svg: Str) -> List<Patch> {
-  var words = List<Patch>()
-  pieces = svg.split_text("<text").list()
-  var group = ""
-  for at in 1..pieces.size {
-    if pieces[at - 1].split_text("<g ").list() is [_, .., last] { group = " {last.cut('>').0}" }
-    (tag, some(rest)) = pieces[at].cut_text("</text>").0.cut('>') else panic("a tag ends")
-    text = ">{rest}".split('<').map(part => "{part.cut('>').1 else ""}").join("")
-    if text.to_int() is not none { continue }
-
+fn words_in(drawn: [Element]) -> List<Patch> {
+  all_named(drawn, "text").filter(words => words.text.to_int() is none).map(words => {
     // This leaves room for a wide font.
-    size = numbers(tag + group, "font-size")[0]
-    width = 0.8 * size * F64(text.size)
-    is_centered = attribute(tag + group, "text-anchor") == "middle"
-    left = numbers(tag, "x")[0] - if is_centered { width / 2.0 } else { 0.0 }
-    y = numbers(tag, "y")[0]
-    words.push(Patch {
-      what: text,
-      left,
-      right: left + width,
-      top: y - size,
-      bottom: y + size / 3.0,
-    })
-  }
-
-  words
-}
-
-fn notes_in(svg: Str) -> List<Patch> {
-  svg.split('<').filter(tag => tag.starts_with("polyline")).map(tag => {
-    points = numbers(tag, "points").chunks(2).map(point => (point[0], point[1]))
-    patch_around("a note", points, numbers(tag, "stroke-width")[0])
+    size = words.number("font-size")
+    width = 0.8 * size * F64(words.text.size)
+    is_centered = words.attributes.get("text-anchor") == "middle"
+    left = words.number("x") - if is_centered { width / 2.0 } else { 0.0 }
+    y = words.number("y")
+    Patch { what: words.text, left, right: left + width, top: y - size, bottom: y + size / 3.0 }
   })
 }
 
-fn barley_in(svg: Str) -> List<Patch> {
-  svg.split('<').filter(tag => tag.starts_with("path d=\"M0 0v")).map(tag => {
-    [x, y, degrees] = numbers(tag, "transform") else panic("a stalk is moved and then turned")
+fn notes_in(drawn: [Element]) -> List<Patch> {
+  all_named(drawn, "polyline").map(line => {
+    points = line.numbers("points").chunks(2).map(point => (point[0], point[1]))
+    patch_around("a note", points, line.number("stroke-width"))
+  })
+}
+
+fn barley_in(drawn: [Element]) -> List<Patch> {
+  all_named(drawn, "path").filter(path => path.attributes["d"].starts_with("M0 0v")).map(stalk => {
+    [x, y, degrees] = stalk.numbers("transform") else panic("a stalk is moved and then turned")
     lean = degrees.to_radians()
-    patch_around("barley", [(x, y), (x + 25.0 * lean.sin(), y - 25.0 * lean.cos())], 2.2)
+    tip = (x + 25.0 * lean.sin(), y - 25.0 * lean.cos())
+    patch_around("barley", [(x, y), tip], stalk.number("stroke-width"))
   })
 }
 
 // Reads a picture back, and lists the words that a note or a stalk of barley touches.
 fn spoiled_words(dance: Dance) -> List<Text> {
-  svg = draw(dance, "A harvest reel in the barley scale, from seed {Int.min_value()}")
-  words = words_in(svg)
-  notes = notes_in(svg)
-  stalks = barley_in(svg)
+  longest_caption = "A harvest reel in the barley scale, from seed {Int.min_value()}"
+  drawn = elements_in(draw(dance, longest_caption))
+  words = words_in(drawn)
+  notes = notes_in(drawn)
+  stalks = barley_in(drawn)
   expect words.size == 2 + names_in(dance).size + 2 * 8
   expect notes.size == dance.breaths.sum(breath => breath.notes.size) and stalks.size > 200
 
