@@ -11,9 +11,24 @@ const giant: Html = embed "giant.svg"
 const left_edge = 70.0
 const sky_width = 1460.0
 
+// These heights, from the top down, keep the notes off the words. A word stands on its line.
+const title_line = 56
+const caption_line = 84
+
+// The players' names are on two lines. With their strains' letters they reach further under each
+// other, so the upper line is then raised.
+const raised_name_line = 120
+const upper_name_line = 124
+const lower_name_line = 140
+
 // Every note fits between the players' names and the wind, up to the larks' B6 in the moon scale.
-const home_height = 351.0
+const home_line = 351.0
 const semitone_height = 5.6
+const wind_line = 592.0
+const full_wind_height = 20.0
+
+// The moon hangs behind everything, so it needs no room of its own.
+const moon_line = 120
 
 // A note's curve has a point this often.
 const point_ms = 30
@@ -32,7 +47,7 @@ fn stroke(note: Note, breath: Breath, airs: [Air], start_ms: Int, dance: Dance) 
   for later_ms in note.from..note.until + point_ms by point_ms {
     ms = min(later_ms, note.until - 1)
     pitch = F64(semitones) + F64(airs[ms].bend_cents(note)) / 100.0
-    y = home_height - semitone_height * pitch
+    y = home_line - semitone_height * pitch
     points.add("{x_at(start_ms + ms, dance).to_fixed(1)},{y.to_fixed(1)} ")
   }
 
@@ -45,8 +60,8 @@ fn gust(way: Way, airs: [Air], start_ms: Int, dance: Dance) -> Html {
   var points = ""
   for later_ms in 0..airs.size + point_ms by point_ms {
     ms = min(later_ms, airs.size - 1)
-    height = 20.0 * F64(airs[ms].wind) / F64(air.full)
-    y = if way is :outward { 592.0 - height } else { 592.0 + height }
+    height = full_wind_height * F64(airs[ms].wind) / F64(air.full)
+    y = if way is :outward { wind_line - height } else { wind_line + height }
     points.add("{x_at(start_ms + ms, dance).to_fixed(1)},{y.to_fixed(1)} ")
   }
 
@@ -69,20 +84,20 @@ fn sky_of_notes(dance: Dance) -> List<Html> {
 // Names each newcomer, and hangs the moon in the silence of the held breath.
 fn landmarks(dance: Dance) -> List<Html> {
   has_strains = dance.breaths.any(breath => breath.scene is :round(_, strain, _) and strain > 0)
-
-  // With their letters, the names reach further under each other, so their two lines move apart.
-  upper_line = if has_strains { 120 } else { 124 }
-  var marks = List<Html>()
+  upper_line = if has_strains { raised_name_line } else { upper_name_line }
+  var marks = List<Html>(), round = 0
   for at, breath in dance.breaths {
     x = x_at(dance.start_ms(at), dance).to_fixed(1)
     if breath.scene is :round(newcomer, strain, _) and breath.way is :outward {
-      y = if Int(newcomer) % 2 == 0 { 140 } else { upper_line }
+      // Every other round's name is on the upper line, so that it doesn't run into its neighbors.
+      y = if round % 2 == 0 { lower_name_line } else { upper_line }
       letter = if has_strains { " {tunes.letter(strain)}" } else { "" }
       marks.push("<text x='{x}' y='{y}'>{newcomer.name}{letter}</text>")
+      round += 1
     } else if breath.scene is :gasp {
       still_ms = dance.start_ms(at) + breath.blow_ms + breath.still_ms / 2
       moon_x = x_at(still_ms, dance).to_fixed(1)
-      marks.push("<circle cx='{moon_x}' cy='120' r='110' fill='url(#moon)'/>")
+      marks.push("<circle cx='{moon_x}' cy='{moon_line}' r='110' fill='url(#moon)'/>")
     }
   }
 
@@ -149,8 +164,8 @@ pub fn draw(dance: Dance, caption: Str) -> Text {
     <radialGradient id="moon"><stop offset=".3" stop-color="#fff1c9"/><stop offset=".31" stop-color="#ffd36b" stop-opacity=".25"/><stop offset="1" stop-color="#ffd36b" stop-opacity="0"/></radialGradient>
     <rect width="1600" height="900" fill="url(#dusk)"/>
     <g fill="#b9b3d6" font-size="15" font-style="italic">{landmarks(dance)}</g>
-    <text x="70" y="56" font-size="32" fill="#f3e6c4">The Giant's Harvest Reeds</text>
-    <text x="70" y="84" font-size="17" fill="#b9b3d6">{caption}. <tspan fill="{color(:outward)}">He breathes out</tspan>, <tspan fill="{color(:inward)}">and he breathes in</tspan>.</text>
+    <text x="70" y="{title_line}" font-size="32" fill="#f3e6c4">The Giant's Harvest Reeds</text>
+    <text x="70" y="{caption_line}" font-size="17" fill="#b9b3d6">{caption}. <tspan fill="{color(:outward)}">He breathes out</tspan>, <tspan fill="{color(:inward)}">and he breathes in</tspan>.</text>
     <g fill="none" stroke-linecap="round" stroke-linejoin="round">{sky_of_notes(dance)}</g>
     {giant}
     <g stroke="#dcae4a" stroke-width="2.2" stroke-linecap="round" opacity=".8">{barley()}</g>
