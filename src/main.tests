@@ -61,6 +61,10 @@ test "a row goes out as a call and comes home as an answer" with scenarios {
   })
 }
 
+test "the README's first dance is told as it shows" with scenarios {
+  with_tool(() => { expect_story("1346-54.", stories.reel) })
+}
+
 test "two holds that stand by themselves are part of the row" with scenarios {
   with_tool(() => { expect_story("--sleep light 13 -- 54", stories.held_jig) })
 }
