@@ -130,6 +130,7 @@ pub proof fn opening_more_never_helps(
   claim crowded.pressure() <= roomy.pressure()
   claim crowded.bend_cents(note) <= roomy.bend_cents(note)
 
+  // The two airs differ only in the crowd that he feels, which is no smaller in `many`.
   more_pipes_are_felt(few.notes, many.notes, ms + 1)
   a_bigger_crowd_never_helps(roomy, crowded, note)
 }

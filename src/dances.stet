@@ -173,6 +173,8 @@ fn add_rounds(edit breaths: List<Breath>, edit sleeper: Giant, tune: Tune) -> Si
   spec steps = steps_in(tune.strains[0])
   for round in 0..villagers.size {
     invariant has_rounds(breaths, tune, round, sleeper.step_ms())
+
+    // Six breaths of the trio's racket are less than the lightest sleeper bears.
     invariant if round <= 3 { sleeper.stir <= 2 * trio_racket * round }
 
     if sleeper.is_waking() { return round }
@@ -209,15 +211,9 @@ fn add_panting(edit breaths: List<Breath>, edit sleeper: Giant, tune: Tune, roun
 
   sleeper.startle()
   phrase = phrases.of(tune.strains[tune.strain_in(rounds - 1)])
-  spec first_pant = rules.breaths_after(rounds)
   spec beat = phrase.meter.steps_per_beat
-  spec last_pace = (old sleeper).step_ms()
-  proof may_hurry(breaths, tune, last_pace, steps_in(tune.strains[0]), sleeper.step_ms(), 2 * beat)
-
   for number, beats in pants {
-    invariant sleeper.is_waking() and breaths.size == first_pant + number
-    invariant rules.begins_with_rounds(breaths, tune, rounds)
-    invariant every at in first_pant..breaths.size { rules.is_racing(breaths[at]) }
+    invariant every at in rules.breaths_after(rounds)..breaths.size { rules.is_racing(breaths[at]) }
     invariant can_go_on(breaths, tune, sleeper.step_ms(), beats_in_pant(number) * beat)
 
     way: Way = if number % 2 == 0 { :outward } else { :inward }
@@ -254,10 +250,12 @@ pub fn compose(tune: Tune, scale: Scale, sleep: Sleep) -> Dance {
   // There are at least four rounds, so a single row or the default order is never refused.
   claim if tune.strains.size == 1 or tune.has_default_order() { succeeds }
 
+  // Such an order has named every strain by the fourth round.
+  proof rules.plain_orders_are_prompt(tune)
+
   var sleeper = Giant(sleep)
   var breaths: List<Breath> = [snoring(:inward), snoring(:outward), snoring(:inward)]
   rounds = add_rounds(edit breaths, edit sleeper, tune)
-  proof rules.plain_orders_are_prompt(tune)
   check_all_heard(tune, rounds)
   add_panting(edit breaths, edit sleeper, tune, rounds)
   breaths.push(ending.gasp(villagers[..rounds], scale))

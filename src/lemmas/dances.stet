@@ -18,13 +18,6 @@ spec fn can_go_on(breaths: [Breath], tune: Tune, step_ms: Int, steps: Int) -> Bo
     and every done in breaths { rules.keeps_pace(done, step_ms, steps * step_ms) }
 }
 
-// The next breath may always be faster or shorter.
-proof fn may_hurry(done: [Breath], tune: Tune, step_ms: Int, steps: Int, faster: Int, fewer: Int) {
-  require can_go_on(done, tune, step_ms, steps), done.size > rules.snores
-  require 0 <= faster <= step_ms, 0 <= fewer <= steps
-  claim can_go_on(done, tune, faster, fewer)
-}
-
 // After a breath that may come next, so may one that's as fast or faster, and no longer.
 proof fn goes_on(done: [Breath], breath: Breath, tune: Tune, steps: Int, faster: Int, fewer: Int) {
   require breath.scene.step_ms() is some(step_ms)
@@ -37,10 +30,6 @@ proof fn goes_on(done: [Breath], breath: Breath, tune: Tune, steps: Int, faster:
   require done.size > rules.snores
     or (done.size == rules.snores and breath.scene is :round(:piper, _, _))
   claim can_go_on(done + [breath], tune, faster, fewer)
-
-  prove can_go_on(done + [breath], tune, faster, steps)
-
-  may_hurry(done + [breath], tune, faster, steps, faster, fewer)
 }
 
 // The breaths so far are the snores and this many rounds, and he's ready to dance at this pace.
