@@ -35,7 +35,8 @@
 - A refusal names the first strain by letter that's empty, badly written, of another length or left
   out of the order. Only a tune with none of those is danced, to see if a strain is never reached.
   Any of these faults is named before a pipe that would call with its answer.
-- The breath is still for the last third of its last step, so the beat carries on.
+- The breath is still for the last third of its last step, so the beat carries on. Once the drone has
+  joined, the held breath is by far the longest silence. Before that, a row's rests are silent too.
 - The racket is how many pipes are open, on average, so he sleeps longer through a strain of rests.
   He never sleeps through more than nine rounds: the whole village sets him panting at full pace.
 - A panting breath plays only the first two beats of the last round's strain, and then only the

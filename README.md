@@ -97,15 +97,16 @@ These things are proved:
   played before the panting, or else the dance is refused.
 - Each round adds a player. The dance never slows, he pants at twice the first pace or more, and then
   he holds his breath for at least 3 seconds.
-- Opening more pipes never gives one more air or a higher pitch. Three don't sag, and eight that stay
-  open sag by at least 0.3 of a semitone, until the sigh lifts them.
+- Opening more pipes never gives one more air or a higher pitch. A breath doesn't sag until more than
+  three are open. Eight that stay open for 120 ms sag by 0.3 of a semitone or more, until the sigh
+  lifts them.
 - Every dance of a scale ends with the same sigh, whose reeds start the same way. By its end the whole
   village plays the home chord and nothing else, and the air bends no note. A silence follows.
 - The recording is silent whenever his breath is still, and setting its level clips nothing.
 
 Everything else is only tested, including these things:
-- The reeds sound the notes that the score gives them, and beat and sag. All twelve pitches of the
-  last chord can be heard. The tests measure this in the samples.
+- Each note has the pitch that it's named for, and the reeds sound it, and beat and sag. All twelve
+  pitches of the last chord can be heard. The tests measure this in the samples.
 - The other players' parts, the notes of the panting and the way that the racket sets the pace are
   right, and any tune gets at least five rounds.
 - The command passes your options to the proved parts, accepts every well-written tune and retuning
