@@ -89,7 +89,7 @@ so it's refused only if no scale can.
 The proofs are about the score (who opens which pipe, when, and for which note), the air that the
 pipes share, and the recording's silence and level. They hold for every run that finishes.
 
-These things are proved:
+These are the main things that are proved, and `stet prove --list-claims` lists the rest:
 - An accepted row, order or retuning is just what you typed. Every pipe has two different notes, and
   a retuning changes only the calls that it names, and never the sigh.
 - When chance picks the scale, it picks one that takes your retuning, if any would.
@@ -104,7 +104,7 @@ These things are proved:
   village plays the home chord and nothing else, and the air bends no note. A silence follows.
 - The recording is silent whenever his breath is still, and setting its level clips nothing.
 
-Everything else is only tested, including these things:
+These things are only tested:
 - Each note has the pitch that it's named for, and the reeds sound it, and beat and sag. All twelve
   pitches of the last chord can be heard. The tests measure this in the samples.
 - The other players' parts, the notes of the panting and the way that the racket sets the pace are
